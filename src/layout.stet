@@ -1,0 +1,76 @@
+// Where the key is in a record, and how to read a few of its bits at a time.
+
+pub const max_record_size = 65_536
+pub const max_digit_bits = 16
+
+pub type RecordSize = Int where 1 <= it <= max_record_size
+pub type KeyOffset = Int where 0 <= it < max_record_size
+pub type KeyBits = Int where 1 <= it <= 8 * max_record_size
+pub type DigitBits = Int where 1 <= it <= max_digit_bits
+
+pub type ByteOrder = little | big
+
+// The key is the low `key_bits` bits of the unsigned number that starts at byte `key_offset`. That
+// number has as few bytes as will hold them.
+pub data Layout {
+  record_size: RecordSize,
+  key_offset: KeyOffset,
+  key_bits: KeyBits,
+  byte_order: ByteOrder,
+} where key_fits(record_size, key_offset, key_bits)
+
+pub fn key_fits(record_size: RecordSize, key_offset: KeyOffset, key_bits: KeyBits) -> Bool {
+  8 * key_offset + key_bits <= 8 * record_size
+}
+
+// The bits of the key that one pass sorts by. They're always within a window of four bytes, or of
+// the whole record if that's shorter, so one load and one shift will fetch them.
+pub data Digit { window_offset: KeyOffset, shift: Shift, bits: DigitBits, byte_order: ByteOrder }
+
+type Shift = Int where 0 <= it < 32
+
+// Bits are numbered from the key's least significant, which is 0.
+pub fn Layout.digit(self, first_bit: Size, bits: DigitBits) -> Digit {
+  require first_bit + bits <= @key_bits
+
+  window_size = min(@record_size, 4)
+  (window_offset, bytes_below) = match @byte_order {
+    :little => {
+      low_byte = @key_offset + first_bit / 8
+      start = min(low_byte, @record_size - window_size)
+      (start, low_byte - start)
+    }
+    :big => {
+      end = @key_offset + @key_bits.ceil_div(8) - first_bit / 8
+      start = max(end - window_size, 0)
+      (start, start + window_size - end)
+    }
+  }
+
+  Digit { window_offset, shift: 8 * bytes_below + first_bit % 8, bits, byte_order: @byte_order }
+}
+
+// Returns the digit's value in this record.
+pub inline fn Digit.bucket_of(self, record: [u8]) -> Int {
+  window = if record.size < 4 {
+    short_window(record, @byte_order)
+  } else if @byte_order is :little {
+    record.load_le32(@window_offset)
+  } else {
+    record.load_be32(@window_offset)
+  }
+
+  Int(window >> @shift) & ((1 << @bits) - 1)
+}
+
+inline fn short_window(record: [u8], byte_order: ByteOrder) -> u32 {
+  require record.size < 4
+
+  var window = u32(0)
+  for i in 0..record.size {
+    place = if byte_order is :little { i } else { record.size - 1 - i }
+    window |= u32(record[i]) << (8 * place)
+  }
+
+  window
+}

@@ -1,0 +1,35 @@
+import random
+import ./plain
+
+test "digits, worked by hand" {
+  record: [u8] = [0xff, 0x21, 0x43, 0x65, 0xff]
+  little = Layout { record_size: 5, key_offset: 1, key_bits: 24, byte_order: :little }
+  big = Layout { ..little, byte_order: :big }
+  expect little.digit(0, 8).bucket_of(record) == 0x21
+  expect little.digit(4, 16).bucket_of(record) == 0x5432
+  expect big.digit(0, 8).bucket_of(record) == 0x65
+  expect big.digit(4, 16).bucket_of(record) == 0x1436
+}
+
+test "a key has to end within its record" {
+  expect key_fits(8, 0, 64) and key_fits(8, 7, 8) and key_fits(1, 0, 1)
+  expect not key_fits(8, 0, 65) and not key_fits(8, 7, 9) and not key_fits(8, 8, 1)
+}
+
+test "every digit of every key in a short record matches the plain version" {
+  record_size = each(1..=6)
+  byte_order = each(ByteOrder.all)
+  var rng = random.new(1)
+  for key_offset in 0..record_size {
+    for key_bits in 1..=8 * (record_size - key_offset) {
+      layout = Layout { record_size, key_offset, key_bits, byte_order }
+      record = rng.bytes(record_size)
+      for first_bit in 0..key_bits {
+        for bits in 1..=min(max_digit_bits, key_bits - first_bit) {
+          expect layout.digit(first_bit, bits).bucket_of(record)
+            == plain.digit_value(layout, record, first_bit, bits)
+        }
+      }
+    }
+  }
+}
