@@ -15,3 +15,15 @@ pub fn digit_value(layout: Layout, record: [u8], first_bit: Int, bits: Int) -> I
 
   value
 }
+
+// Sorts by these bits of the key, with the library's stable sort.
+pub fn sorted_by_bits(layout: Layout, records: [u8], first_bit: Int, bits: Int) -> List<u8> {
+  var keyed = List<(List<Int>, List<u8>)>()
+  for record in records.chunks(layout.record_size) {
+    highest_first = List.filled_by(bits, i => key_bit(layout, record, first_bit + bits - 1 - i))
+    keyed.push((highest_first, copy record))
+  }
+
+  keyed.sort_with((a, b) => a.0 < b.0)
+  keyed.flat_map(((_, record)) => copy record)
+}

@@ -1,0 +1,48 @@
+import random
+import ./layout { ByteOrder, DigitBits, Layout }
+import ./plain
+
+fn whole_record(record_size: RecordSize, byte_order: ByteOrder = :little) -> Layout {
+  Layout { record_size, key_offset: 0, key_bits: 8 * record_size, byte_order }
+}
+
+// The target and the scratch space start dirty, as an earlier pass would leave them.
+fn scattered(source: [u8], record_size: RecordSize, digit: Digit) -> List<u8> {
+  var target = List.filled(source.size, u8(0xaa))
+  var scratch = List.filled(scratch_size(digit), u8(0x55))
+  scatter(source, edit target, edit scratch, record_size, digit)
+  target
+}
+
+test "records with equal digits keep their order" {
+  digit = whole_record(2).digit(0, 2)
+  expect scattered("3a1b3c0d1e", 2, digit) == "0d1b1e3a3c".bytes
+  expect scattered("", 2, digit) == []
+}
+
+test "each record size that has its own code, and its neighbors" {
+  record_size = each(1, 2, 3, 4, 5, 8, 9, 12, 16, 24, 32, 63, 64, 100)
+  layout = whole_record(record_size, each(ByteOrder.all))
+  var rng = random.new(record_size)
+  source = rng.bytes(150 * record_size)
+  expect scattered(source, record_size, layout.digit(5, 3))
+    == plain.sorted_by_bits(layout, source, 5, 3)
+}
+
+type FirstBit = Int where 0 <= it <= 16
+
+test "a pass is a stable sort by its digit" (
+  keys: List<u32>,
+  first_bit: FirstBit,
+  bits: DigitBits,
+) {
+  var source = List<u8>()
+  for position, key in keys {
+    source.put_le32(key)
+    source.put_le32(u32(position))
+  }
+
+  layout = whole_record(8)
+  expect scattered(source, 8, layout.digit(first_bit, bits))
+    == plain.sorted_by_bits(layout, source, first_bit, bits)
+}
