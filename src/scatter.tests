@@ -7,17 +7,20 @@ fn whole_record(record_size: RecordSize, byte_order: ByteOrder = :little) -> Lay
 }
 
 // The target and the scratch space start dirty, as an earlier pass would leave them.
-fn scattered(source: [u8], record_size: RecordSize, digit: Digit) -> List<u8> {
+fn scattered(source: [u8], record_size: RecordSize, digit: Digit, method: Method) -> List<u8> {
   var target = List.filled(source.size, u8(0xaa))
-  var scratch = List.filled(scratch_size(digit), u8(0x55))
-  scatter(source, edit target, edit scratch, record_size, digit)
+  var scratch = List.filled(scratch_size(record_size, digit.bits, method), u8(0x55))
+  scatter(source, edit target, edit scratch, record_size, digit, method)
   target
 }
 
+const methods: List<Method> = [:direct, :staged(2), :staged(8), :staged(32)]
+
 test "records with equal digits keep their order" {
   digit = whole_record(2).digit(0, 2)
-  expect scattered("3a1b3c0d1e", 2, digit) == "0d1b1e3a3c".bytes
-  expect scattered("", 2, digit) == []
+  method = each(methods)
+  expect scattered("3a1b3c0d1e", 2, digit, method) == "0d1b1e3a3c".bytes
+  expect scattered("", 2, digit, method) == []
 }
 
 test "each record size that has its own code, and its neighbors" {
@@ -25,8 +28,26 @@ test "each record size that has its own code, and its neighbors" {
   layout = whole_record(record_size, each(ByteOrder.all))
   var rng = random.new(record_size)
   source = rng.bytes(150 * record_size)
-  expect scattered(source, record_size, layout.digit(5, 3))
-    == plain.sorted_by_bits(layout, source, 5, 3)
+  expected = plain.sorted_by_bits(layout, source, 5, 3)
+  for method in methods {
+    expect scattered(source, record_size, layout.digit(5, 3), method) == expected
+  }
+}
+
+// The last bucket's records come first, so each flush lands on a block that others share.
+test "three buckets that start and end at every slot of a block" {
+  layout = whole_record(2)
+  for low in 0..=9 {
+    for middle in 0..=9 {
+      for high in 0..=9 {
+        digits = List.filled(high, u8(3)) + List.filled(middle, u8(1)) + List.filled(low, u8(0))
+        var source = List<u8>()
+        for position, digit in digits { source.extend([digit, u8(position)]) }
+        expect scattered(source, 2, layout.digit(0, 2), :staged(4))
+          == plain.sorted_by_bits(layout, source, 0, 2)
+      }
+    }
+  }
 }
 
 type FirstBit = Int where 0 <= it <= 16
@@ -43,6 +64,8 @@ test "a pass is a stable sort by its digit" (
   }
 
   layout = whole_record(8)
-  expect scattered(source, 8, layout.digit(first_bit, bits))
-    == plain.sorted_by_bits(layout, source, first_bit, bits)
+  expected = plain.sorted_by_bits(layout, source, first_bit, bits)
+  for method in methods {
+    expect scattered(source, 8, layout.digit(first_bit, bits), method) == expected
+  }
 }
