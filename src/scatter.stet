@@ -1,5 +1,6 @@
 // One pass of a radix sort: count the records in each bucket, and then move each one to its
 // bucket's next free place. Measuring and sorting both run this code.
+import json { Json }
 import ./layout { Digit, DigitBits, RecordSize }
 
 // A cursor is a u32, which keeps twice as many buckets in the cache as an Int would.
@@ -15,6 +16,8 @@ pub type BlockRecords = Int where 2 <= it <= 1024 and it.is_power_of_two()
 
 // A staged pass gathers each bucket's records in a small buffer, and writes a block at a time.
 pub type Method = direct | staged(BlockRecords)
+
+pub Method is Json
 
 // Returns the bytes of working space that a pass needs, besides its source and its target.
 pub fn scratch_size(record_size: RecordSize, bits: DigitBits, method: Method) -> Size {
