@@ -1,0 +1,33 @@
+// Carries out a plan, and times each of its passes.
+import ./layout { Layout }
+import ./plan { Plan }
+import ./scatter
+
+pub data Outcome { time: Duration }
+
+// Returns an outcome for each of the plan's passes.
+pub fn sort(edit records: List<u8>, layout: Layout, plan: Plan) -> List<Outcome> uses Clock {
+  var spare = resident_buffer(records.size)
+  var scratch = resident_buffer(plan.scratch_size(layout.record_size))
+  var outcomes = List<Outcome>()
+  for pass in plan.passes {
+    digit = layout.digit(pass.first_bit, pass.choice.bits)
+    start = Clock.monotonic()
+    scatter.scatter(
+      records,
+      edit spare,
+      edit scratch,
+      layout.record_size,
+      digit,
+      pass.choice.method,
+    )
+    outcomes.push(Outcome { time: Clock.monotonic() - start })
+    swap(edit records, edit spare)
+  }
+
+  outcomes
+}
+
+// A list of zeros gets its pages only when they're first written, which would then be timed as part
+// of a pass. Any other byte has them mapped now.
+pub fn resident_buffer(size: Size) -> List<u8> { List.filled(size, u8(0xff)) }

@@ -1,0 +1,62 @@
+import random
+import ./layout { ByteOrder }
+import ./plain
+import ./plan { Choice, Pass }
+import ./scatter { Method }
+
+const methods: List<Method> = [:direct, :staged(2), :staged(4), :staged(16)]
+
+// Any way to divide the key, and not only one that a profile would favor.
+fn random_plan(edit rng: random.Rng, key_bits: Int) -> Plan {
+  var passes = List<Pass>(), first_bit = 0
+  while first_bit < key_bits {
+    bits = 1 + rng.below(min(key_bits - first_bit, 1 + rng.below(16)))
+    method = methods[rng.below(methods.size)]
+    passes.push(Pass { first_bit, choice: Choice { bits, method, cost: 0 } })
+    first_bit += bits
+  }
+
+  Plan { passes, cost: 0 }
+}
+
+fn random_layout(edit rng: random.Rng) -> Layout {
+  record_size = 1 + rng.below(17)
+  key_offset = rng.below(record_size)
+  key_bits = 1 + rng.below(8 * (record_size - key_offset))
+  Layout { record_size, key_offset, key_bits, byte_order: ByteOrder.all[rng.below(2)] }
+}
+
+// Keys repeat often, while the bytes around them tell their records apart.
+fn random_records(edit rng: random.Rng, layout: Layout) -> List<u8> {
+  key_size = layout.key_bits.ceil_div(8)
+  keys = List.filled_by(1 + rng.below(20), _ => rng.bytes(key_size))
+  var records = List<u8>()
+  for _ in 0..rng.below(60) {
+    var record = rng.bytes(layout.record_size)
+    record[layout.key_offset..layout.key_offset + key_size].copy_from(keys[rng.below(keys.size)])
+    records.extend(record)
+  }
+
+  records
+}
+
+test "every plan gives the order of a plain stable sort" (seed: u32) {
+  var rng = random.new(seed)
+  layout = random_layout(edit rng)
+  input = random_records(edit rng, layout)
+  expected = plain.sorted_by_bits(layout, input, 0, layout.key_bits)
+  for _ in 0..2 {
+    plan = random_plan(edit rng, layout.key_bits)
+    var records = copy input
+    expect sort(edit records, layout, plan).size == plan.passes.size
+    expect records == expected
+  }
+}
+
+test "text sorts as a big-endian key" (seed: u32) {
+  var rng = random.new(seed)
+  layout = Layout { record_size: 4, key_offset: 1, key_bits: 24, byte_order: :big }
+  var records = copy "1pig2cow3cat4pig5cow".bytes
+  _ = sort(edit records, layout, random_plan(edit rng, 24))
+  expect records == "3cat2cow5cow1pig4pig".bytes
+}
