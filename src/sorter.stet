@@ -1,9 +1,9 @@
 // Carries out a plan, and times each of its passes.
 import ./layout { Layout }
 import ./plan { Plan }
-import ./scatter
+import ./scatter { Effect }
 
-pub data Outcome { time: Duration }
+pub data Outcome { time: Duration, effect: Effect }
 
 // Returns an outcome for each of the plan's passes.
 pub fn sort(edit records: List<u8>, layout: Layout, plan: Plan) -> List<Outcome> uses Clock {
@@ -12,17 +12,11 @@ pub fn sort(edit records: List<u8>, layout: Layout, plan: Plan) -> List<Outcome>
   var outcomes = List<Outcome>()
   for pass in plan.passes {
     digit = layout.digit(pass.first_bit, pass.choice.bits)
+    method = pass.choice.method
     start = Clock.monotonic()
-    scatter.scatter(
-      records,
-      edit spare,
-      edit scratch,
-      layout.record_size,
-      digit,
-      pass.choice.method,
-    )
-    outcomes.push(Outcome { time: Clock.monotonic() - start })
-    swap(edit records, edit spare)
+    effect = scatter.scatter(records, edit spare, edit scratch, layout.record_size, digit, method)
+    outcomes.push(Outcome { time: Clock.monotonic() - start, effect })
+    if effect is :moved { swap(edit records, edit spare) }
   }
 
   outcomes

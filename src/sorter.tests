@@ -60,3 +60,13 @@ test "text sorts as a big-endian key" (seed: u32) {
   _ = sort(edit records, layout, random_plan(edit rng, 24))
   expect records == "3cat2cow5cow1pig4pig".bytes
 }
+
+test "a pass that moves nothing doesn't disturb the passes around it" {
+  layout = Layout { record_size: 4, key_offset: 1, key_bits: 24, byte_order: :big }
+  choice = Choice { bits: 8, method: :direct, cost: 0 }
+  plan = Plan { passes: [0, 8, 16].map(first_bit => Pass { first_bit, choice }), cost: 0 }
+  var records = copy "1pit2bin3pin4big".bytes
+  outcomes = sort(edit records, layout, plan)
+  expect outcomes.map(outcome => outcome.effect) == [:moved, :already_in_order, :moved]
+  expect records == "4big2bin3pin1pit".bytes
+}
