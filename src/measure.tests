@@ -1,0 +1,34 @@
+import clock { FakeClock }
+import ./plan { program_memory }
+
+test "staging blocks hold a power of two of whole records" {
+  expect methods_for(1) == [:direct, :staged(64), :staged(256), :staged(1024)]
+  expect methods_for(8) == [:direct, :staged(8), :staged(32), :staged(128)]
+  expect methods_for(100) == [:direct, :staged(2), :staged(8)]
+  expect methods_for(513) == [:direct]
+}
+
+test "data sizes rise by fours, after an empty one" {
+  expect counts_up_to(131_072, 8) == [0, 8192, 32_768, 131_072]
+  expect counts_up_to(1, 8) == [0, 1]
+  expect counts_up_to(5, 65_536) == [0, 1, 5]
+}
+
+test "one disturbed round doesn't change the time" { expect median([900, 12, 10]) == 12 }
+
+test "a time is for one pass, however often it's repeated" with Clock = FakeClock { step: 2 } {
+  var started = List<Int>()
+  profile = measure(1, 13, 1 << 30, round => started.push(round))
+  expect started == [1, 2, 3]
+  expect profile.record_counts == [0, 13]
+  expect profile.timings.size == 8 * 4
+  for timing in profile.timings { expect timing.nanoseconds == [2_000_000, 2_000_000] }
+}
+
+test "passes that don't fit in memory aren't tried" {
+  data_memory = program_memory + 2 * 10 * 8
+  profile = measure(8, 10, data_memory + 136, _ => {})
+  expect profile.timings.map(timing => "{timing.bits} {timing.method}")
+    == ["1 direct", "2 direct", "3 direct", "4 direct", "5 direct", "1 staged(8)"]
+  expect measure(8, 10, data_memory + 7, _ => {}) fails TooLittleMemory { .. }
+}
