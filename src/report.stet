@@ -1,0 +1,75 @@
+// The text that the commands print.
+import printf
+import unicode { format_table }
+import ./falloff
+import ./layout { DigitBits, RecordSize }
+import ./plan { Choice }
+import ./profile { Profile }
+import ./scatter { Method, RecordCount }
+
+// Shows the speed of each kind of pass over this many records, and where it falls off.
+pub fn speeds(profile: Profile, records: RecordCount) -> Text {
+  require records > 0
+
+  record_size = profile.record_size
+  choices = plan.choices_for(profile, records).sorted_by(choice => choice.bits)
+  curves = choices.group_by(choice => method_name(record_size, choice.method))
+
+  var text = "Nanoseconds for each {record_size}-byte record, in one pass over "
+  text.add("{size_text(records * record_size)}. A * marks a row's fastest.\n\n")
+  text.add(speed_table(choices, curves, records))
+  text.add("\nWhere speed falls off:\n")
+  var rows = List<List<Text>>()
+  for name, curve in curves { rows.push(["  {name}", falloff_text(curve, records)]) }
+  text.add(format_table(rows, []))
+  text
+}
+
+fn speed_table(choices: [Choice], curves: Map<Text, List<Choice>>, records: RecordCount) -> Text {
+  var heading: List<Text> = ["bits", "buckets"]
+  heading.append(curves.keys())
+  var rows = [heading].list()
+  for alike in choices.chunks_by(choice => choice.bits) {
+    bits = alike[0].bits
+    var row: List<Text> = ["{bits}", buckets_text(bits)]
+    for _, curve in curves {
+      row.push(match curve.first_where(choice => choice.bits == bits) {
+        none => "-"
+        some(choice) => {
+          mark = if alike.all(other => choice.cost <= other.cost) { "*" } else { "" }
+          "{mark}{per_record(choice, records)}"
+        }
+      })
+    }
+
+    rows.push(row)
+  }
+
+  format_table(rows, List.filled(2 + curves.size, unicode.Align.right))
+}
+
+fn falloff_text(curve: [Choice], records: RecordCount) -> Text {
+  falloffs = falloff.find(curve)
+  if falloffs.is_empty() { return "nowhere" }
+  places = falloffs.map(fall => {
+    times = "{per_record(fall.fastest, records)} to {per_record(fall.slower, records)}"
+    "{buckets_text(fall.slower.bits)} buckets ({times})"
+  })
+
+  "at {places.join(", ")}"
+}
+
+fn per_record(choice: Choice, records: RecordCount) -> Text {
+  (F64(choice.cost) / F64(records)).to_fixed(2)
+}
+
+fn method_name(record_size: RecordSize, method: Method) -> Text {
+  match method {
+    :direct => "direct"
+    :staged(_) => "staged {scatter.block_size(record_size, method)} B"
+  }
+}
+
+fn buckets_text(bits: DigitBits) -> Text { (1 << bits).with_commas() }
+
+pub fn size_text(bytes: Int) -> Text { printf.format_size(bytes, :binary) }
