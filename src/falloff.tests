@@ -8,6 +8,11 @@ test "each level of cache has its own fall" {
   expect falls([10, 9, 10, 20, 21, 19, 60]) == [(2, 4), (6, 7)]
 }
 
+test "a long slide is one fall" {
+  expect falls([10, 10, 20, 40, 80]) == [(1, 3)]
+  expect falls([10, 20, 40, 41, 80]) == [(1, 2), (3, 5)]
+}
+
 test "a slow start or one slow measurement isn't a fall" {
   expect falls([30, 10, 10, 11]) == []
   expect falls([10, 50, 11, 12]) == []
