@@ -3,9 +3,10 @@ import cli
 import io
 import system
 import unix { Machine }
-import ./layout { RecordSize }
+import ./layout { Layout, RecordSize }
 import ./measure
-import ./options { Command, Measure, Show }
+import ./options { Command, JobOptions, Measure, Show }
+import ./plan { Job, Plan }
 import ./profile { Profile }
 import ./report { size_text }
 import ./scatter { RecordCount, max_records }
@@ -34,6 +35,7 @@ fn run(command: Command) {
   text = match command {
     :measure(file, options) => run_measure(file.path(), options)
     :show(file, options) => run_show(file.path(), options)
+    :plan(file, input, options) => run_plan(file.path(), input.path(), options)
   }
 
   io.with_stdout(add => add(text)) catch e { fail Failure.write_failed("{e}") }
@@ -64,6 +66,45 @@ fn run_show(path: Path, options: Show) -> Text {
   report.speeds(saved, records)
 }
 
+fn run_plan(profile_path: Path, input: Path, options: JobOptions) -> Text {
+  (_, size) = open_input(input)
+  (job, chosen) = plan_job(read_profile(profile_path), size, options)
+  report.plan_text(job, chosen)
+}
+
+// Nothing about the machine as it is now comes in here, so a profile always gives the same plan.
+fn plan_job(saved: Profile, input_size: Size, options: JobOptions) -> (Job, Plan) uses nothing {
+  if saved.record_size != options.record {
+    sizes = "{saved.record_size} bytes, not {options.record}"
+    fail Failure.bad_input("the profile was measured with records of {sizes}")
+  }
+
+  layout = Layout {
+    record_size: options.record,
+    key_offset: options.key_offset,
+    key_bits: options.key_bits,
+    byte_order: if options.big_endian { :big } else { :little },
+  }
+
+  records = records_in_input(input_size, options.record)
+  job = Job { layout, records, memory: options.memory?.bytes else saved.available_memory }
+  chosen = plan.choose(saved, job) else {
+    enough = "--memory {plan.enough_memory(saved, job).ceil_div(1 << 20)}M would be enough"
+    fail Failure.too_little_memory("no plan fits in {size_text(job.memory)}. {enough}")
+  }
+
+  (job, chosen)
+}
+
+fn records_in_input(size: Size, record_size: RecordSize) -> RecordCount {
+  if size % record_size != 0 {
+    fail Failure.bad_input("the input's {size} bytes aren't whole records of {record_size}")
+  }
+
+  RecordCount.of(size / record_size)
+    else fail Failure.bad_input("the input has more than {max_records.with_commas()} records")
+}
+
 fn records_in_size(size: Size, record_size: RecordSize) -> RecordCount {
   records = size / record_size
   if not 1 <= records <= max_records {
@@ -83,6 +124,18 @@ fn available_memory() -> Size {
 fn read_profile(path: Path) -> Profile {
   saved = io.read(path) catch e { fail Failure.bad_input("{e}") }
   profile.decode(saved) catch e { fail Failure.bad_input("the profile isn't valid: {e}") }
+}
+
+// A plan depends on the input's size, so a pipe won't do.
+fn open_input(path: Path) -> (io.File, Size) {
+  {
+    file = io.open(path)
+    stat = file.stat()
+    if stat.kind is not :file { fail file.error(:not_file) }
+    (file, stat.size)
+  } catch e {
+    fail Failure.bad_input("{e}")
+  }
 }
 
 fn save(path: Path, contents: [u8]) {

@@ -6,7 +6,12 @@ import ./samples { small_board }
 
 fn with_tool(scene: fn()) {
   saved = small_board().encode()
-  scenarios.run(main, autostart: false, files: [("board", saved)], scene)
+  scenarios.run(
+    main,
+    autostart: false,
+    files: [("board", saved), ("in", "1pig2cow3cat4pig5cow")],
+    scene,
+  )
 }
 
 fn refusal(exit_code: Int, message: Str) -> CommandResult {
@@ -53,6 +58,47 @@ test "a missing or damaged profile" with scenarios {
   })
 }
 
+const by_name = "--record 4 --key-offset 1 --key-bits 24 --big-endian"
+
+test "plan prints the cheapest plan that fits" with scenarios {
+  with_tool(() => {
+    expect run_command("plan board in --record 4 --key-bits 7").stdout == """
+      Records: 5 x 4 B. Key: 7 bits. Memory: 12.0 MiB of 1.0 GiB.
+
+      pass   key bits  buckets  method       predicted
+      1           0-0        2  direct        0.010 ms
+      2           1-2        4  direct        0.011 ms
+      3           3-6       16  staged 16 B   0.016 ms
+      total                                   0.037 ms
+
+      """
+
+    // Sixteen buckets with staging take 320 bytes.
+    just_enough = plan.program_memory + 2 * 20 + 320
+    expect run_command("plan board in {by_name} --memory {just_enough}").stdout.contains("staged")
+    tighter = run_command("plan board in {by_name} --memory {just_enough - 1}")
+    expect tighter.exit_code == 0 and not tighter.stdout.contains("staged")
+  })
+}
+
+test "jobs that can't be planned" with scenarios {
+  with_tool(() => {
+    expect run_command("plan board in {by_name} --memory 1M")
+      == refusal(1, "no plan fits in 1.0 MiB. --memory 13M would be enough")
+    expect run_command("plan board in --record 5 --key-bits 8")
+      == refusal(2, "the profile was measured with records of 4 bytes, not 5")
+    expect run_command("plan board gone {by_name}") == refusal(2, `"gone": no such file or folder`)
+    expect run_command("plan board . {by_name}").exit_code == 2
+
+    too_long = run_command("plan board in --record 4 --key-offset 1 --key-bits 25")
+    expect too_long.exit_code == 2 and too_long.stderr.contains("past the end of the record")
+
+    write_file("in", "1pig2c")
+    expect run_command("plan board in {by_name}")
+      == refusal(2, "the input's 6 bytes aren't whole records of 4")
+  })
+}
+
 test "whatever fails, the profile is the old one or the new one" with scenarios {
   with_tool(() => check_all_or_nothing("measure board --record 1 --size 2", reads: ["show board"]))
 }
@@ -63,4 +109,9 @@ test "a reader that goes away ends the tool with 141" with scenarios {
     process.close_output()
     expect process.wait_for_exit(1m) == 141
   })
+}
+
+test "an input with more records than a cursor can count is refused" {
+  expect records_in_input(2 * max_records, 2) == max_records
+  expect records_in_input(2 * max_records + 2, 2) fails :bad_input(_)
 }

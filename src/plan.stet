@@ -56,6 +56,13 @@ pub fn choose(profile: Profile, job: Job) -> Plan? uses nothing {
   cheapest_plan(fitting, job.layout.key_bits)
 }
 
+// Returns an amount of memory in which the job has a plan: one that takes a bit at a time.
+pub fn enough_memory(profile: Profile, job: Job) -> Int {
+  narrowest = choices_for(profile, job.records).first_where(choice => choice.bits == 1)
+    else panic("every profile has a pass of one bit")
+  narrowest.memory(job)
+}
+
 // The cheapest way to cover some number of bits: its total cost, and the pass to start with.
 data Best { cost: i128, first: Choice }
 

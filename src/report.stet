@@ -3,7 +3,7 @@ import printf
 import unicode { format_table }
 import ./falloff
 import ./layout { DigitBits, RecordSize }
-import ./plan { Choice }
+import ./plan { Choice, Job, Plan }
 import ./profile { Profile }
 import ./scatter { Method, RecordCount }
 
@@ -58,6 +58,39 @@ fn falloff_text(curve: [Choice], records: RecordCount) -> Text {
 
   "at {places.join(", ")}"
 }
+
+pub fn plan_text(job: Job, chosen: Plan) -> Text {
+  job_text(job, chosen) + format_table(plan_rows(job, chosen), plan_alignments)
+}
+
+const plan_alignments: List<unicode.Align> = [:left, :right, :right, :left, :right]
+
+fn job_text(job: Job, chosen: Plan) -> Text {
+  layout = job.layout
+  records = "{job.records.with_commas()} x {layout.record_size} B"
+  memory = "{size_text(chosen.memory(job))} of {size_text(job.memory)}"
+  "Records: {records}. Key: {layout.key_bits.with_noun("bit", "bits")}. Memory: {memory}.\n\n"
+}
+
+// Returns a heading, a row for each pass, and the total.
+fn plan_rows(job: Job, chosen: Plan) -> List<List<Text>> {
+  var rows: List<List<Text>> = [["pass", "key bits", "buckets", "method", "predicted"]]
+  for index, pass in chosen.passes {
+    choice = pass.choice
+    rows.push([
+      "{index + 1}",
+      "{pass.first_bit}-{pass.first_bit + choice.bits - 1}",
+      buckets_text(choice.bits),
+      method_name(job.layout.record_size, choice.method),
+      time_text(choice.cost),
+    ])
+  }
+
+  rows.push(["total", "", "", "", time_text(chosen.cost)])
+  rows
+}
+
+fn time_text(nanoseconds: i128) -> Text { "{(F64(nanoseconds) / 1e6).to_fixed(3)} ms" }
 
 fn per_record(choice: Choice, records: RecordCount) -> Text {
   (F64(choice.cost) / F64(records)).to_fixed(2)
