@@ -10,6 +10,7 @@ import ./plan { Job, Plan }
 import ./profile { Profile }
 import ./report { size_text }
 import ./scatter { RecordCount, max_records }
+import ./sorter
 
 const default_measured_size = 64 << 20
 
@@ -36,6 +37,9 @@ fn run(command: Command) {
     :measure(file, options) => run_measure(file.path(), options)
     :show(file, options) => run_show(file.path(), options)
     :plan(file, input, options) => run_plan(file.path(), input.path(), options)
+    :sort(file, input, output, options) => {
+      run_sort(file.path(), input.path(), output.path(), options)
+    }
   }
 
   io.with_stdout(add => add(text)) catch e { fail Failure.write_failed("{e}") }
@@ -70,6 +74,23 @@ fn run_plan(profile_path: Path, input: Path, options: JobOptions) -> Text {
   (_, size) = open_input(input)
   (job, chosen) = plan_job(read_profile(profile_path), size, options)
   report.plan_text(job, chosen)
+}
+
+// The output may be the input, since a save replaces a file whole or not at all.
+fn run_sort(profile_path: Path, input: Path, output: Path, options: JobOptions) -> Text {
+  (file, size) = open_input(input)
+  (job, chosen) = plan_job(read_profile(profile_path), size, options)
+  is_profile = io.is_same_file(profile_path, output) catch e { fail Failure.write_failed("{e}") }
+  if is_profile {
+    fail Failure.bad_input("the output would replace the profile")
+  }
+
+  check_can_save(output)
+
+  var records = read_whole(file, size) catch e { fail Failure.bad_input("{e}") }
+  outcomes = sorter.sort(edit records, job.layout, chosen)
+  save(output, records)
+  report.comparison(job, chosen, outcomes)
 }
 
 // Nothing about the machine as it is now comes in here, so a profile always gives the same plan.
@@ -138,13 +159,23 @@ fn open_input(path: Path) -> (io.File, Size) {
   }
 }
 
+// The plan was made for `size` bytes, so it fails if the file no longer has that many.
+fn read_whole(file: io.File, size: Size) -> List<u8> {
+  var contents = List.filled(size, u8(0))
+  file.fail_if_changed(() => {
+    if file.size() != size or file.read_at(0, edit contents) != size { fail file.error(:changed) }
+  })
+
+  contents
+}
+
 fn save(path: Path, contents: [u8]) {
   io.save(path, contents) catch e { fail Failure.write_failed("{e}") }
 }
 
 data Abandoned {}
 
-// Starts a save and abandons it, so that a mistyped folder doesn't cost minutes of measuring.
+// Starts a save and abandons it, so that a mistyped folder doesn't cost minutes of work.
 fn check_can_save(path: Path) {
   io.save_with(path, _ => fail Abandoned {}) catch e {
     if e is io.Error(reason) { fail Failure.write_failed("{reason}") }

@@ -1,6 +1,7 @@
 // These tests run the real main on a simulated machine.
 import server/scenarios {
-  CommandResult, check_all_or_nothing, read_file, run_command, start_command, write_file,
+  CommandResult, check_all_or_nothing, check_concurrent, read_file, run_command, start_command,
+  write_file,
 }
 import ./samples { small_board }
 
@@ -96,6 +97,59 @@ test "jobs that can't be planned" with scenarios {
     write_file("in", "1pig2c")
     expect run_command("plan board in {by_name}")
       == refusal(2, "the input's 6 bytes aren't whole records of 4")
+  })
+}
+
+const sorted_by_name = "3cat2cow5cow1pig4pig"
+
+test "sort writes the same file whichever plan its memory allows" with scenarios {
+  with_tool(() => {
+    for scratch_size in [8, 16, 320] {
+      memory = plan.program_memory + 2 * 20 + scratch_size
+      sorted = run_command("sort board in out{scratch_size} {by_name} --memory {memory}")
+      expect sorted.exit_code == 0 and sorted.stdout.contains("predicted    actual")
+      expect read_file("out{scratch_size}") == sorted_by_name
+    }
+
+    expect read_file("in") == "1pig2cow3cat4pig5cow"
+  })
+}
+
+test "a key is little-endian and at the start, unless the options say otherwise" with scenarios {
+  with_tool(() => {
+    write_file("in", "ab1.ba2.ab0.")
+    expect run_command("sort board in out --record 4 --key-bits 16").exit_code == 0
+    expect read_file("out") == "ba2.ab1.ab0."
+  })
+}
+
+test "an empty file sorts to an empty file" with scenarios {
+  with_tool(() => {
+    write_file("in", "")
+    expect run_command("sort board in out {by_name}").exit_code == 0
+    expect read_file("out") == ""
+  })
+}
+
+test "a sort that's refused writes nothing" with scenarios {
+  with_tool(() => {
+    expect run_command("sort board in board {by_name}")
+      == refusal(2, "the output would replace the profile")
+    expect run_command("sort board in nowhere/out {by_name}")
+      == refusal(3, `"nowhere/out": no such file or folder`)
+    expect run_command("sort board in out {by_name} --memory 1M").exit_code == 1
+    expect read_file("out") is none and read_file("board") == small_board().encode()
+  })
+}
+
+test "whatever fails, a file that's sorted onto itself is the old one or the new one"
+    with scenarios {
+  with_tool(() => { check_all_or_nothing("sort board in in {by_name}") })
+}
+
+test "two sorts at once act as if one ran after the other" with scenarios {
+  with_tool(() => {
+    check_concurrent("sort board in out {by_name}", "sort board in out --record 4 --key-bits 8")
   })
 }
 

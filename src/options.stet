@@ -8,6 +8,7 @@ pub type Command =
   | measure(profile: cli.File, Measure)  // time each kind of pass, and save a profile
   | show(profile: cli.File, Show)  // print a profile's speeds, and where they fall off
   | plan(profile: cli.File, input: cli.File, JobOptions)  // print the plan for sorting a file
+  | sort(profile: cli.File, input: cli.File, output: cli.File, JobOptions)  // sort it, and time it
 
 pub data Measure {
   record: RecordSize,  // the size of a record

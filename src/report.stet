@@ -6,6 +6,7 @@ import ./layout { DigitBits, RecordSize }
 import ./plan { Choice, Job, Plan }
 import ./profile { Profile }
 import ./scatter { Method, RecordCount }
+import ./sorter { Outcome }
 
 // Shows the speed of each kind of pass over this many records, and where it falls off.
 pub fn speeds(profile: Profile, records: RecordCount) -> Text {
@@ -63,7 +64,32 @@ pub fn plan_text(job: Job, chosen: Plan) -> Text {
   job_text(job, chosen) + format_table(plan_rows(job, chosen), plan_alignments)
 }
 
-const plan_alignments: List<unicode.Align> = [:left, :right, :right, :left, :right]
+// Shows the plan with each pass's actual time beside its predicted one.
+pub fn comparison(job: Job, chosen: Plan, outcomes: [Outcome]) -> Text {
+  require outcomes.size == chosen.passes.size
+
+  var rows = plan_rows(job, chosen), total = 0s
+  rows[0].append(["actual", "difference"])
+  for index, outcome in outcomes {
+    edit row = rows[index + 1]
+    row.append(actual_cells(chosen.passes[index].choice.cost, outcome.time))
+    if outcome.effect is :already_in_order { row.push("nothing to move") }
+    total += outcome.time
+  }
+
+  rows[outcomes.size + 1].append(actual_cells(chosen.cost, total))
+  job_text(job, chosen) + format_table(rows, plan_alignments)
+}
+
+fn actual_cells(predicted: i128, time: Duration) -> List<Text> {
+  actual = i128(time.micros()) * 1000
+  if predicted == 0 { return [time_text(actual), "-"] }
+  percent = (100 * (actual - predicted)).div_round(predicted, :half_even)
+    else panic("the prediction isn't 0")
+  [time_text(actual), if percent > 0 { "+{percent}%" } else { "{percent}%" }]
+}
+
+const plan_alignments: List<unicode.Align> = [:left, :right, :right, :left, :right, :right, :right]
 
 fn job_text(job: Job, chosen: Plan) -> Text {
   layout = job.layout

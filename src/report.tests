@@ -1,3 +1,4 @@
+import ./layout { Layout }
 import ./samples { small_board }
 
 test "the speeds of a profile that lacks one measurement" {
@@ -14,4 +15,29 @@ test "the speeds of a profile that lacks one measurement" {
       staged 16 B  nowhere
 
     """
+}
+
+test "predicted and actual times, side by side" {
+  layout = Layout { record_size: 4, key_offset: 0, key_bits: 7, byte_order: :little }
+  job = Job { layout, records: 1000, memory: 64 << 20 }
+  chosen = plan.choose(small_board(), job) else panic("it fits")
+  outcomes = [
+    Outcome { time: 2500us, effect: :moved },
+    Outcome { time: 525us, effect: :already_in_order },
+    Outcome { time: 3250us, effect: :moved },
+  ]
+  expect comparison(job, chosen, outcomes) == """
+    Records: 1,000 x 4 B. Key: 7 bits. Memory: 12.0 MiB of 64.0 MiB.
+
+    pass   key bits  buckets  method       predicted    actual  difference
+    1           0-0        2  direct        2.000 ms  2.500 ms        +25%
+    2           1-2        4  direct        2.100 ms  0.525 ms        -75%  nothing to move
+    3           3-6       16  staged 16 B   3.250 ms  3.250 ms          0%
+    total                                   7.350 ms  6.275 ms        -15%
+
+    """
+}
+
+test "a prediction of no time has no percentage" {
+  expect actual_cells(0, 1ms) == ["1.000 ms", "-"]
 }
