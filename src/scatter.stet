@@ -1,5 +1,6 @@
 // One pass of a radix sort: count the records in each bucket, and then move each one to its
 // bucket's next free place. Measuring and sorting both run this code.
+import hint
 import json { Json }
 import ./layout { Digit, DigitBits, RecordSize }
 
@@ -151,6 +152,7 @@ inline fn stage(
     slot_start = block_start + slot * record_size
     staging[slot_start..slot_start + record_size].copy_from(record)
     if slot == last_slot {
+      hint.cold_path()  // This keeps the flush from taking the loop's registers.
       block = staging[block_start..block_start + block_bytes]
       write_and_prefetch(edit target, (place - last_slot) * record_size, block)
     }
