@@ -3,9 +3,12 @@
 pub const max_record_size = 65_536
 pub const max_digit_bits = 16
 
+// A plan's own tables grow with the key, and have to stay within `plan.program_memory`.
+pub const max_key_bits = 4096
+
 pub type RecordSize = Int where 1 <= it <= max_record_size
 pub type KeyOffset = Int where 0 <= it < max_record_size
-pub type KeyBits = Int where 1 <= it <= 8 * max_record_size
+pub type KeyBits = Int where 1 <= it <= max_key_bits
 pub type DigitBits = Int where 1 <= it <= max_digit_bits
 
 pub type ByteOrder = little | big

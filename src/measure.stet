@@ -58,7 +58,7 @@ data PassKind { bits: DigitBits, method: Method, scratch_size: Size }
 fn every_kind(record_size: RecordSize) -> List<PassKind> {
   var kinds = List<PassKind>()
   for method in methods_for(record_size) {
-    for bits in 1..=min(max_digit_bits, 8 * record_size) {
+    for bits in 1..=widest_digit(record_size) {
       scratch_size = scatter.scratch_size(record_size, bits, method)
       kinds.push(PassKind { bits, method, scratch_size })
     }
@@ -66,6 +66,8 @@ fn every_kind(record_size: RecordSize) -> List<PassKind> {
 
   kinds
 }
+
+fn widest_digit(record_size: RecordSize) -> DigitBits { min(max_digit_bits, 8 * record_size) }
 
 // A block holds a power of two of records. One that couldn't hold two would stage nothing.
 fn methods_for(record_size: RecordSize) -> List<Method> {
@@ -101,12 +103,17 @@ type Bench {
 }
 
 fn Bench.new(record_size: RecordSize, records: RecordCount, kinds: [PassKind]) -> Bench {
-  widest = kinds.max_by(kind => kind.scratch_size) else panic("the first kind of pass fits")
+  hungriest = kinds.max_by(kind => kind.scratch_size) else panic("the first kind of pass fits")
   Bench {
-    layout: Layout { record_size, key_offset: 0, key_bits: 8 * record_size, byte_order: :little },
+    layout: Layout {
+      record_size,
+      key_offset: 0,
+      key_bits: widest_digit(record_size),
+      byte_order: :little,
+    },
     source: resident_buffer(records * record_size),
     target: resident_buffer(records * record_size),
-    scratch: resident_buffer(widest.scratch_size),
+    scratch: resident_buffer(hungriest.scratch_size),
     rng: random.new(0),
   }
 }

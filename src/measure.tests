@@ -32,3 +32,7 @@ test "passes that don't fit in memory aren't tried" {
     == ["1 direct", "2 direct", "3 direct", "4 direct", "5 direct", "1 staged(8)"]
   expect measure(8, 10, data_memory + 7, _ => {}) fails TooLittleMemory { .. }
 }
+
+test "a record may be larger than the largest key" {
+  expect measure(1000, 2, program_memory + 5000, _ => {}).record_counts == [0, 2]
+}
