@@ -22,15 +22,22 @@ pub fn memory_needed(record_size: RecordSize, records: RecordCount, scratch_size
   program_memory + 2 * records * record_size + scratch_size
 }
 
+fn Choice.scratch_size(self, record_size: RecordSize) -> Size {
+  scatter.scratch_size(record_size, @bits, @method)
+}
+
 pub fn Choice.memory(self, job: Job) -> Int {
   record_size = job.layout.record_size
-  memory_needed(record_size, job.records, scatter.scratch_size(record_size, @bits, @method))
+  memory_needed(record_size, job.records, @scratch_size(record_size))
 }
 
 pub fn Plan.scratch_size(self, record_size: RecordSize) -> Size {
+  claim every pass in @passes { pass.choice.scratch_size(record_size) <= result }
+  claim result == 0 or any pass in @passes { pass.choice.scratch_size(record_size) == result }
+
   var largest: Size = 0
   for pass in @passes {
-    largest = max(largest, scatter.scratch_size(record_size, pass.choice.bits, pass.choice.method))
+    largest = max(largest, pass.choice.scratch_size(record_size))
   }
 
   largest
@@ -52,8 +59,42 @@ pub fn choices_for(profile: Profile, records: RecordCount) -> List<Choice> {
 pub fn choose(profile: Profile, job: Job) -> Plan? uses nothing {
   require profile.record_size == job.layout.record_size
 
+  spec choices = choices_for(profile, job.records)
+
+  claim if result is some(plan) {
+    // Each bit of the key is in exactly one pass, and no other bit is in any.
+    every bit: Int {
+      plan.passes.count(pass => pass.first_bit <= bit < pass.first_bit + pass.choice.bits)
+        == if 0 <= bit < job.layout.key_bits { 1 } else { 0 }
+    }
+  }
+
+  // Each pass takes up where the one before it stopped, from the lowest bit to the highest.
+  claim if result is some(plan) { runs_upward(plan.passes, job.layout.key_bits) }
+
+  // The plan is made of passes that were measured, costs what they do together, and fits.
+  claim if result is some(plan) {
+    (every pass in plan.passes { choices.has(pass.choice) })
+      and plan.cost == plan.passes.sum(pass => pass.choice.cost)
+      and plan.memory(job) <= job.memory
+  }
+
+  // If any sequence of measured passes covers the key and fits, the plan costs no more than it.
+  claim every rival: List<Choice> {
+    if rival.sum(choice => choice.bits) == job.layout.key_bits
+        and every choice in rival { choices.has(choice) and choice.memory(job) <= job.memory } {
+      result is some(plan) and plan.cost <= rival.sum(choice => choice.cost)
+    }
+  }
+
   fitting = choices_for(profile, job.records).filter(choice => choice.memory(job) <= job.memory)
   cheapest_plan(fitting, job.layout.key_bits)
+}
+
+spec fn runs_upward(passes: [Pass], end: Int) -> Bool {
+  last = passes.last() else return end == 0
+  last.first_bit + last.choice.bits == end
+    and runs_upward(passes[..passes.size - 1], last.first_bit)
 }
 
 // Returns an amount of memory in which the job has a plan: one that takes a bit at a time.
@@ -69,12 +110,32 @@ data Best { cost: i128, first: Choice }
 // A pass costs the same wherever it comes, so the rest of a cheapest plan is itself a cheapest plan
 // for fewer bits.
 fn cheapest_plan(choices: [Choice], key_bits: KeyBits) -> Plan? {
-  var best: List<Best?> = [none]
-  for _ in 1..=key_bits { best.push(best_for_one_more_bit(choices, best)) }
+  claim if result is some(plan) {
+    runs_upward(plan.passes, key_bits)
+      and (every pass in plan.passes { choices.has(pass.choice) })
+      and plan.cost == plan.passes.sum(pass => pass.choice.cost)
+  }
+
+  claim every rival: List<Choice> {
+    if rival.sum(choice => choice.bits) == key_bits
+        and every choice in rival { choices.has(choice) } {
+      result is some(plan) and plan.cost <= rival.sum(choice => choice.cost)
+    }
+  }
+
+  best = best_for_each_size(choices, key_bits)
+  prove every rival: List<Choice> { no_cheaper(choices, best, rival) } by {
+    beats_every_rival(choices, best, rival)
+  }
 
   total = try best[key_bits]
   var passes = List<Pass>(), first_bit = 0
   while first_bit < key_bits {
+    invariant 0 <= first_bit <= key_bits and runs_upward(passes, first_bit)
+    invariant every pass in passes { choices.has(pass.choice) }
+    invariant cost_to_cover(best, key_bits - first_bit) is some(left)
+      and passes.sum(pass => pass.choice.cost) + left == total.cost
+
     rest = best[key_bits - first_bit] else panic("the rest of a plan was found before the plan")
     passes.push(Pass { first_bit, choice: rest.first })
     first_bit += rest.first.bits
@@ -83,10 +144,29 @@ fn cheapest_plan(choices: [Choice], key_bits: KeyBits) -> Plan? {
   Plan { passes, cost: total.cost }
 }
 
+fn best_for_each_size(choices: [Choice], key_bits: KeyBits) -> List<Best?> {
+  claim result.size == key_bits + 1
+  claim every bits in 1..result.size { is_best(choices, result[..bits], result[bits]) }
+
+  var best: List<Best?> = [none]
+  while best.size <= key_bits {
+    invariant 1 <= best.size <= key_bits + 1
+    invariant every bits in 1..best.size { is_best(choices, best[..bits], best[bits]) }
+
+    best.push(best_for_one_more_bit(choices, best))
+  }
+
+  best
+}
+
 // `best[n]` is known for each n below `best.size`. A tie goes to the earliest choice.
 fn best_for_one_more_bit(choices: [Choice], best: [Best?]) -> Best? {
+  claim is_best(choices, best, result)
+
   var cheapest: Best? = none
-  for choice in choices {
+  for at, choice in choices {
+    invariant is_best(choices[..at], best, cheapest)
+
     rest_cost = cost_to_cover(best, best.size - choice.bits) else continue
     cost = choice.cost + rest_cost
     if cheapest is some(earlier) and earlier.cost <= cost { continue }
@@ -98,4 +178,37 @@ fn best_for_one_more_bit(choices: [Choice], best: [Best?]) -> Best? {
 
 fn cost_to_cover(best: [Best?], bits: Int) -> i128? {
   if bits < 0 { none } else if bits == 0 { 0 } else { best[bits]?.cost }
+}
+
+// Whether `found` can be reached from the smaller sizes, and no other first pass does better.
+spec fn is_best(choices: [Choice], smaller: [Best?], found: Best?) -> Bool {
+  is_reached = if found is some(best) {
+    choices.has(best.first)
+      and cost_to_cover(smaller, smaller.size - best.first.bits) is some(rest)
+      and best.cost == best.first.cost + rest
+  } else {
+    true
+  }
+
+  is_reached and every choice in choices {
+    if cost_to_cover(smaller, smaller.size - choice.bits) is some(rest) {
+      found is some(best) and best.cost <= choice.cost + rest
+    }
+  }
+}
+
+spec fn no_cheaper(choices: [Choice], best: [Best?], rival: [Choice]) -> Bool {
+  bits = rival.sum(choice => choice.bits)
+  if bits < best.size and every choice in rival { choices.has(choice) } {
+    cost_to_cover(best, bits) is some(cost) and cost <= rival.sum(choice => choice.cost)
+  } else {
+    true
+  }
+}
+
+proof fn beats_every_rival(choices: [Choice], best: [Best?], rival: [Choice]) {
+  require every bits in 1..best.size { is_best(choices, best[..bits], best[bits]) }
+  claim no_cheaper(choices, best, rival)
+
+  if rival.size > 0 { beats_every_rival(choices, best, rival[..rival.size - 1]) }
 }
