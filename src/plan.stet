@@ -1,6 +1,6 @@
 // Chooses how to divide a key's bits among passes.
-import ./layout { DigitBits, KeyBits, Layout, RecordSize }
-import ./profile { Prediction, Profile }
+import ./layout { DigitBits, KeyBits, Layout, RecordSize, max_key_bits }
+import ./profile { Prediction, Profile, max_prediction }
 import ./scatter { Method, RecordCount }
 
 // Room for the program itself, and for rounding its large buffers up to whole huge pages.
@@ -48,6 +48,14 @@ pub fn Plan.memory(self, job: Job) -> Int {
 }
 
 pub fn choices_for(profile: Profile, records: RecordCount) -> List<Choice> {
+  // No measured pass is left out of the running.
+  claim result.size == profile.timings.size
+  claim every i, timing in profile.timings {
+    result[i].bits == timing.bits
+      and result[i].method == timing.method
+      and result[i].cost == profile.predict(timing, records)
+  }
+
   profile.timings.map(timing => Choice {
     bits: timing.bits,
     method: timing.method,
@@ -60,6 +68,9 @@ pub fn choose(profile: Profile, job: Job) -> Plan? uses nothing {
   require profile.record_size == job.layout.record_size
 
   spec choices = choices_for(profile, job.records)
+
+  claim never panics
+  claim terminates
 
   claim if result is some(plan) {
     // Each bit of the key is in exactly one pass, and no other bit is in any.
@@ -152,6 +163,7 @@ fn best_for_each_size(choices: [Choice], key_bits: KeyBits) -> List<Best?> {
   while best.size <= key_bits {
     invariant 1 <= best.size <= key_bits + 1
     invariant every bits in 1..best.size { is_best(choices, best[..bits], best[bits]) }
+    invariant every bits in 1..best.size { is_bounded(best[bits], bits) }
 
     best.push(best_for_one_more_bit(choices, best))
   }
@@ -161,11 +173,13 @@ fn best_for_each_size(choices: [Choice], key_bits: KeyBits) -> List<Best?> {
 
 // `best[n]` is known for each n below `best.size`. A tie goes to the earliest choice.
 fn best_for_one_more_bit(choices: [Choice], best: [Best?]) -> Best? {
-  claim is_best(choices, best, result)
+  proved require 1 <= best.size <= max_key_bits
+  proved require every bits in 1..best.size { is_bounded(best[bits], bits) }
+  claim is_best(choices, best, result) and is_bounded(result, best.size)
 
   var cheapest: Best? = none
   for at, choice in choices {
-    invariant is_best(choices[..at], best, cheapest)
+    invariant is_best(choices[..at], best, cheapest) and is_bounded(cheapest, best.size)
 
     rest_cost = cost_to_cover(best, best.size - choice.bits) else continue
     cost = choice.cost + rest_cost
@@ -195,6 +209,11 @@ spec fn is_best(choices: [Choice], smaller: [Best?], found: Best?) -> Bool {
       found is some(best) and best.cost <= choice.cost + rest
     }
   }
+}
+
+// There's at most one pass for each bit, so adding up their predictions can't overflow.
+spec fn is_bounded(found: Best?, bits: Int) -> Bool {
+  if found is some(best) { 0 <= best.cost <= bits * max_prediction } else { true }
 }
 
 spec fn no_cheaper(choices: [Choice], best: [Best?], rival: [Choice]) -> Bool {
