@@ -16,3 +16,19 @@
    refused for memory only if no plan fits.
 4. A saved profile always gives the same plan for the same job.
 5. A run that fails or is interrupted never leaves me half a file.
+
+## Other rules
+- A record has 1 to 65,536 bytes, a key 1 to 4,096 bits, and a file at most 4,294,967,295 records.
+- A key that doesn't fill its bytes is their low bits, in either byte order.
+- The input has to be a regular file of whole records. An empty one is sorted to an empty one.
+- The output may be the input, but not the profile. It's replaced whole, so it can't be a pipe.
+- A profile is for one size of record, and a job with another size is refused.
+- A staging block holds the largest power of two of records that fits in 64, 256 or 1,024 bytes, if
+  that's at least two. Passes that don't fit in the available memory aren't measured.
+- Each time is the median of three rounds. Sizes go down from `--size` by fours to 64 KiB, and an
+  empty pass gives the fixed cost. Predictions follow straight lines between those, and beyond the
+  largest, each record costs what it did there.
+- Speed "falls off" at the fan-out where it has dropped by more than a quarter from its best since
+  the last fall, and never recovers. Drops with no level stretch between them are one fall.
+- Among plans with equal predicted times, each pass is the earliest in the profile that will do.
+- A pass in which every record has the same digit only counts them, and is marked "nothing to move".
