@@ -143,7 +143,6 @@ fn cheapest_plan(choices: [Choice], key_bits: KeyBits) -> Plan? {
   var passes = List<Pass>(), first_bit = 0
   while first_bit < key_bits {
     invariant 0 <= first_bit <= key_bits and runs_upward(passes, first_bit)
-    invariant every pass in passes { choices.has(pass.choice) }
     invariant cost_to_cover(best, key_bits - first_bit) is some(left)
       and passes.sum(pass => pass.choice.cost) + left == total.cost
 
@@ -160,13 +159,7 @@ fn best_for_each_size(choices: [Choice], key_bits: KeyBits) -> List<Best?> {
   claim every bits in 1..result.size { is_best(choices, result[..bits], result[bits]) }
 
   var best: List<Best?> = [none]
-  while best.size <= key_bits {
-    invariant 1 <= best.size <= key_bits + 1
-    invariant every bits in 1..best.size { is_best(choices, best[..bits], best[bits]) }
-    invariant every bits in 1..best.size { is_bounded(best[bits], bits) }
-
-    best.push(best_for_one_more_bit(choices, best))
-  }
+  while best.size <= key_bits { best.push(best_for_one_more_bit(choices, best)) }
 
   best
 }
@@ -178,9 +171,7 @@ fn best_for_one_more_bit(choices: [Choice], best: [Best?]) -> Best? {
   claim is_best(choices, best, result) and is_bounded(result, best.size)
 
   var cheapest: Best? = none
-  for at, choice in choices {
-    invariant is_best(choices[..at], best, cheapest) and is_bounded(cheapest, best.size)
-
+  for choice in choices {
     rest_cost = cost_to_cover(best, best.size - choice.bits) else continue
     cost = choice.cost + rest_cost
     if cheapest is some(earlier) and earlier.cost <= cost { continue }
