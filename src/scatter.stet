@@ -142,23 +142,16 @@ inline fn stage(
 ) {
   last_slot = block_records - 1
   block_bytes = block_records * record_size
-  records = source.size / record_size
-  var next: Size = 0
-  while next < records {
-    // The flush is outside this loop, so that it doesn't take the loop's registers.
-    var bucket = 0, place = 0
-    for i in next..records {
-      record = record_at(source, i, record_size)
-      bucket = digit.bucket_of(record)
-      place = advance(edit cursors, bucket)
-      slot_start = (bucket * block_records + (place & last_slot)) * record_size
-      staging[slot_start..slot_start + record_size].copy_from(record)
-      next = i + 1
-      if place & last_slot == last_slot { break }
-    }
-
-    if place & last_slot == last_slot {
-      block = staging[bucket * block_bytes..(bucket + 1) * block_bytes]
+  for i in 0..source.size / record_size {
+    record = record_at(source, i, record_size)
+    bucket = digit.bucket_of(record)
+    place = advance(edit cursors, bucket)
+    slot = place & last_slot
+    block_start = bucket * block_bytes
+    slot_start = block_start + slot * record_size
+    staging[slot_start..slot_start + record_size].copy_from(record)
+    if slot == last_slot {
+      block = staging[block_start..block_start + block_bytes]
       write_and_prefetch(edit target, (place - last_slot) * record_size, block)
     }
   }
