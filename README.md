@@ -41,8 +41,8 @@ The last command prints something like this:
 ## What's proved
 
 - The chosen plan covers each bit of the key exactly once, from the lowest to the highest.
-- It fits the memory, as counted above. No sequence of the profile's passes that covers the key and
-  fits has a lower predicted time, and the planner finds a plan whenever there is one.
+- By the planner's count of memory, it fits. No sequence of the profile's passes that covers the key
+  and fits has a lower predicted time, and the planner finds a plan whenever there is one.
 - The planner always finishes without a panic, and uses nothing but the profile and the job. A
   profile reads back exactly as it was saved, so it always gives the same plan for the same job.
 - At a size that was measured, a prediction is the measurement. Between two sizes, it lies between
@@ -55,6 +55,7 @@ The last command prints something like this:
   built program with Python's, using each method on up to four million records. By hand,
   slow/most_records.py sorts the most records that are allowed.
 - That a kill, a power cut or a failing disk leaves the old output or profile, or the new one.
+- That the planner counts memory as described above.
 - Measuring, finding where speed falls off, the exact value of a prediction between or beyond the
   measured sizes, turning options into a job, and the reports.
 
