@@ -31,4 +31,5 @@
 - Speed "falls off" at the fan-out where it has dropped by more than a quarter from its best since
   the last fall, and never recovers. Drops with no level stretch between them are one fall.
 - Among plans with equal predicted times, each pass is the earliest in the profile that will do.
-- A pass in which every record has the same digit only counts them, and is marked "nothing to move".
+- A pass in which every record has the same digit is skipped, and marked "nothing to move". So is
+  every pass over a file that's already in order.

@@ -77,3 +77,30 @@ inline fn short_window(record: [u8], byte_order: ByteOrder) -> u32 {
 
   window
 }
+
+// Up to 64 bits of the key, to compare keys by. It's the masked number in `size` bytes of a record.
+pub data Word { offset: KeyOffset, size: WordSize, mask: u64, byte_order: ByteOrder }
+
+type WordSize = Int where 1 <= it <= 8
+
+// The first has bits 0 to 63 of the key, the second has bits 64 to 127, and so on.
+pub fn Layout.words(self) -> List<Word> {
+  key_size = @key_bits.ceil_div(8)
+  List.filled_by(@key_bits.ceil_div(64), index => {
+    bits = min(@key_bits - 64 * index, 64)
+    size = bits.ceil_div(8)
+    start = if @byte_order is :little { 8 * index } else { key_size - 8 * index - size }
+    mask = u64.max_value() >> (64 - bits)
+    Word { offset: @key_offset + start, size, mask, byte_order: @byte_order }
+  })
+}
+
+// Returns the word's value in the record that starts at byte `start`.
+pub inline fn Word.value_in(self, records: [u8], start: Size) -> u64 {
+  at = start + @offset
+
+  // One load is quickest, even if it takes in bytes that follow the word.
+  bytes = records.le64(at) else records[at..].load_le64_padded()
+  number = if @byte_order is :little { bytes } else { bytes.swap_bytes() >> (64 - 8 * @size) }
+  number & @mask
+}

@@ -33,3 +33,23 @@ test "every digit of every key in a short record matches the plain version" {
     }
   }
 }
+
+test "every word of every key in a record matches the plain version" {
+  byte_order = each(ByteOrder.all)
+  record_size = 18
+  var rng = random.new(1)
+  record = rng.bytes(record_size)
+  for key_offset in [0, 1, 11, 17] {
+    for key_bits in 1..=8 * (record_size - key_offset) {
+      layout = Layout { record_size, key_offset, key_bits, byte_order }
+      for index, word in layout.words() {
+        var expected = u64(0)
+        for bit in 64 * index..min(64 * index + 64, key_bits) {
+          expected |= u64(plain.key_bit(layout, record, bit)) << (bit % 64)
+        }
+
+        expect word.value_in(record, 0) == expected
+      }
+    }
+  }
+}

@@ -130,7 +130,7 @@ fn Bench.time_pass(edit self, kind: PassKind, records: RecordCount) -> Nanosecon
     // A real pass reads records that were just written, and that no branch predictor has seen.
     fill_randomly(edit source, edit @rng)
     start = Clock.monotonic()
-    _ = scatter.scatter(source, edit target, edit @scratch, record_size, digit, kind.method)
+    scatter.scatter(source, edit target, edit @scratch, record_size, digit, kind.method)
     total += Clock.monotonic() - start
   }
 

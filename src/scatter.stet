@@ -19,8 +19,6 @@ pub type Method = direct | staged(BlockRecords)
 
 pub Method is Json
 
-pub type Effect = moved | already_in_order
-
 // Returns the bytes of working space that a pass needs, besides its source and its target.
 pub fn scratch_size(record_size: RecordSize, bits: DigitBits, method: Method) -> Size {
   (cursor_size + block_size(record_size, method)) << bits
@@ -34,7 +32,6 @@ pub fn block_size(record_size: RecordSize, method: Method) -> Size {
 }
 
 // Copies the records to `target` in order of their digit. Those with equal digits keep their order.
-// If they all have the same digit, it leaves `target` alone and returns `:already_in_order`.
 pub fn scatter(
   source: [u8],
   edit target: [u8],
@@ -42,7 +39,7 @@ pub fn scatter(
   record_size: RecordSize,
   digit: Digit,
   method: Method,
-) -> Effect {
+) {
   require target.size == source.size
   require scratch.size >= scratch_size(record_size, digit.bits, method)
   require source.size % record_size == 0, source.size / record_size <= max_records
@@ -70,12 +67,11 @@ inline fn scatter_sized(
   record_size: RecordSize,
   digit: Digit,
   method: Method,
-) -> Effect {
+) {
   used = scratch_size(record_size, digit.bits, method)
   staging_size = block_size(record_size, method) << digit.bits
   scratch[..used].edit_split(staging_size, (edit staging, edit cursors) => {
     count_buckets(source, edit cursors, record_size, digit)
-    if is_one_bucket(source, cursors, record_size, digit) { return :already_in_order }
     counts_to_starts(edit cursors)
     match method {
       :direct => scatter_directly(source, edit target, edit cursors, record_size, digit)
@@ -84,8 +80,6 @@ inline fn scatter_sized(
         drain(edit target, cursors, staging, record_size, block_records)
       }
     }
-
-    :moved
   })
 }
 
@@ -94,13 +88,6 @@ inline fn count_buckets(source: [u8], edit cursors: [u8], record_size: RecordSiz
   for i in 0..source.size / record_size {
     _ = advance(edit cursors, digit.bucket_of(record_at(source, i, record_size)))
   }
-}
-
-// An empty source says false, so that timing one gives the whole fixed cost of a pass.
-fn is_one_bucket(source: [u8], counts: [u8], record_size: RecordSize, digit: Digit) -> Bool {
-  if source.is_empty() { return false }
-  first_bucket = digit.bucket_of(source[..record_size])
-  counts.load_le32(first_bucket * cursor_size) == source.size / record_size
 }
 
 fn counts_to_starts(edit cursors: [u8]) {

@@ -10,10 +10,8 @@ fn whole_record(record_size: RecordSize, byte_order: ByteOrder = :little) -> Lay
 fn scattered(source: [u8], record_size: RecordSize, digit: Digit, method: Method) -> List<u8> {
   var target = List.filled(source.size, u8(0xaa))
   var scratch = List.filled(scratch_size(record_size, digit.bits, method), u8(0x55))
-  match scatter(source, edit target, edit scratch, record_size, digit, method) {
-    :moved => target
-    :already_in_order => copy source
-  }
+  scatter(source, edit target, edit scratch, record_size, digit, method)
+  target
 }
 
 const methods: List<Method> = [:direct, :staged(2), :staged(8), :staged(32)]
@@ -23,15 +21,6 @@ test "records with equal digits keep their order" {
   method = each(methods)
   expect scattered("3a1b3c0d1e", 2, digit, method) == "0d1b1e3a3c".bytes
   expect scattered("", 2, digit, method) == []
-}
-
-test "records are left where they are only if all of them share a digit" {
-  digit = whole_record(2).digit(0, 2)
-  var target = copy "......".bytes, scratch = List.filled(16, u8(0))
-  expect scatter("1a5b1c", edit target, edit scratch, 2, digit, :direct) == :already_in_order
-  expect target == "......".bytes
-  expect scatter("1a1b0c", edit target, edit scratch, 2, digit, :direct) == :moved
-  expect target == "0c1a1b".bytes
 }
 
 test "each record size that has its own code, and its neighbors" {

@@ -1,22 +1,31 @@
 // Carries out a plan, and times each of its passes.
 import ./layout { Layout }
 import ./plan { Plan }
-import ./scatter { Effect }
+import ./scatter
+import ./survey
+
+pub type Effect = moved | already_in_order
 
 pub data Outcome { time: Duration, effect: Effect }
 
 // Returns an outcome for each of the plan's passes.
 pub fn sort(edit records: List<u8>, layout: Layout, plan: Plan) -> List<Outcome> uses Clock {
+  keys = survey.of(records, layout)
   var spare = resident_buffer(records.size)
   var scratch = resident_buffer(plan.scratch_size(layout.record_size))
   var outcomes = List<Outcome>()
   for pass in plan.passes {
+    if keys.can_skip(pass.first_bit, pass.choice.bits) {
+      outcomes.push(Outcome { time: 0s, effect: :already_in_order })
+      continue
+    }
+
     digit = layout.digit(pass.first_bit, pass.choice.bits)
     method = pass.choice.method
     start = Clock.monotonic()
-    effect = scatter.scatter(records, edit spare, edit scratch, layout.record_size, digit, method)
-    outcomes.push(Outcome { time: Clock.monotonic() - start, effect })
-    if effect is :moved { swap(edit records, edit spare) }
+    scatter.scatter(records, edit spare, edit scratch, layout.record_size, digit, method)
+    outcomes.push(Outcome { time: Clock.monotonic() - start, effect: :moved })
+    swap(edit records, edit spare)
   }
 
   outcomes

@@ -1,0 +1,56 @@
+// A look at every key before a sort, which finds the passes that would have nothing to move.
+import ./layout { DigitBits, Layout, RecordSize, Word }
+
+// `varying` has a number for each of the key's words, with a 1 for each bit that keys differ in.
+pub type Survey { varying: List<u64>, is_sorted: Bool }
+
+pub fn of(records: [u8], layout: Layout) -> Survey {
+  words = layout.words()
+  Survey {
+    varying: words.map(word => varying_bits(records, layout.record_size, word)),
+    is_sorted: is_sorted(records, layout.record_size, words),
+  }
+}
+
+// Whether the sort can do without the pass over these bits of the key.
+pub fn Survey.can_skip(self, first_bit: Size, bits: DigitBits) -> Bool {
+  @is_sorted
+    or every bit in first_bit..first_bit + bits { (@varying[bit / 64] >> (bit % 64)) & 1 == 0 }
+}
+
+simd fn varying_bits(records: [u8], record_size: RecordSize, word: Word) -> u64 {
+  if records.is_empty() { return 0 }
+  first = word.value_in(records, 0)
+  var varying = u64(0)
+  for start in 0..records.size by record_size {
+    varying |= word.value_in(records, start) ^ first
+    if varying == word.mask { break }
+  }
+
+  varying
+}
+
+// Keys are compared by their highest word, and by the others only where that's a tie.
+simd fn is_sorted(records: [u8], record_size: RecordSize, words: [Word]) -> Bool {
+  if records.is_empty() { return true }
+  highest = words[words.size - 1]
+  lower = words[..words.size - 1]
+  var before = highest.value_in(records, 0)
+  for start in record_size..records.size by record_size {
+    value = highest.value_in(records, start)
+    if value < before { return false }
+    if value == before and is_less(records, start, start - record_size, lower) { return false }
+    before = value
+  }
+
+  true
+}
+
+inline fn is_less(records: [u8], start: Size, other_start: Size, words: [Word]) -> Bool {
+  for word in reverse words {
+    (value, other) = (word.value_in(records, start), word.value_in(records, other_start))
+    if value != other { return value < other }
+  }
+
+  false
+}

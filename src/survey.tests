@@ -1,0 +1,39 @@
+import random
+import ./layout { ByteOrder }
+import ./plain
+
+const by_name = Layout { record_size: 4, key_offset: 1, key_bits: 24, byte_order: :big }
+
+fn skipped_letters(records: [u8]) -> List<Bool> {
+  [16, 8, 0].map(first_bit => of(records, by_name).can_skip(first_bit, 8))
+}
+
+test "a pass can be skipped if its digit never varies" {
+  expect skipped_letters("1pit2bin3pin4big") == [false, true, false]
+  expect skipped_letters("1pit2bin3pin4bag") == [false, false, false]
+}
+
+test "every pass can be skipped if the keys are in order" {
+  expect skipped_letters(each("", "1pig", "3cat2cow1cow4pig")) == [true, true, true]
+  expect skipped_letters("3cat2cow1pig4cow") == [false, false, false]
+}
+
+// Records that differ in a few bits have long ties, and may differ only outside their keys.
+test "a survey finds what the plain version does" (seed: u32) {
+  var rng = random.new(seed)
+  record_size = 1 + rng.below(26)
+  key_offset = rng.below(record_size)
+  key_bits = 1 + rng.below(8 * (record_size - key_offset))
+  layout = Layout { record_size, key_offset, key_bits, byte_order: ByteOrder.all[rng.below(2)] }
+  var records = rng.bytes(record_size).repeat(1 + rng.below(4))
+  for _ in 0..rng.below(6) { records[rng.below(records.size)] ^= u8(1) << rng.below(8) }
+
+  survey = of(records, layout)
+  is_in_order = records == plain.sorted_by_bits(layout, records, 0, key_bits)
+  for bit in 0..key_bits {
+    first = plain.key_bit(layout, records, bit)
+    is_fixed =
+      records.chunks(record_size).all(record => plain.key_bit(layout, record, bit) == first)
+    expect survey.can_skip(bit, 1) == (is_in_order or is_fixed)
+  }
+}
