@@ -17,6 +17,9 @@ const smallest_data_size = 64 << 10
 const sample_size = 1 << 20
 const max_repeats = 16
 
+// A branch predictor could learn the keys in this many bytes, so they're drawn again each time.
+const memorable_size = 1 << 20
+
 pub data TooLittleMemory { needed: Int }
 
 // Kinds of pass that don't fit in `available_memory` are left out of the profile.
@@ -39,7 +42,12 @@ pub fn measure(
   for round in 1..=rounds {
     on_round(round)
     for column, count in record_counts {
-      for row, kind in kinds { samples[row][column].push(bench.time_pass(kind, count)) }
+      for bits in 1..=widest_digit(record_size) {
+        rows = rows_with_bits(kinds, bits)
+        if rows.is_empty() { continue }
+        times = bench.time_passes(count, bits, rows.map(row => kinds[row].method))
+        for index, row in rows { samples[row][column].push(times[index]) }
+      }
     }
   }
 
@@ -65,6 +73,10 @@ fn every_kind(record_size: RecordSize) -> List<PassKind> {
   }
 
   kinds
+}
+
+fn rows_with_bits(kinds: [PassKind], bits: DigitBits) -> List<Int> {
+  List.filled_by(kinds.size, row => row).filter(row => kinds[row].bits == bits)
 }
 
 fn widest_digit(record_size: RecordSize) -> DigitBits { min(max_digit_bits, 8 * record_size) }
@@ -98,12 +110,14 @@ type Bench {
   layout: Layout,
   source: List<u8>,
   target: List<u8>,
-  scratch: List<u8>,
+  staging: List<u8>,
   rng: random.Rng,
 }
 
 fn Bench.new(record_size: RecordSize, records: RecordCount, kinds: [PassKind]) -> Bench {
   hungriest = kinds.max_by(kind => kind.scratch_size) else panic("the first kind of pass fits")
+  var source = resident_buffer(records * record_size), rng = random.new(0)
+  fill_randomly(edit source, edit rng)
   Bench {
     layout: Layout {
       record_size,
@@ -111,30 +125,51 @@ fn Bench.new(record_size: RecordSize, records: RecordCount, kinds: [PassKind]) -
       key_bits: widest_digit(record_size),
       byte_order: :little,
     },
-    source: resident_buffer(records * record_size),
+    source,
     target: resident_buffer(records * record_size),
-    scratch: resident_buffer(hungriest.scratch_size),
-    rng: random.new(0),
+    staging: resident_buffer(hungriest.scratch_size),
+    rng,
   }
 }
 
-fn Bench.time_pass(edit self, kind: PassKind, records: RecordCount) -> Nanoseconds {
+// Returns the time of a pass by each method. They all begin by counting the records in the same
+// way, so that's done once, and its time is added to each.
+fn Bench.time_passes(
+  edit self,
+  records: RecordCount,
+  bits: DigitBits,
+  methods: [Method],
+) -> List<Nanoseconds> {
   record_size = @layout.record_size
   size = records * record_size
-  digit = @layout.digit(0, kind.bits)
+  digit = @layout.digit(0, bits)
   repeats = if size == 0 { max_repeats } else { min(sample_size.ceil_div(size), max_repeats) }
   edit source = @source[..size]
   edit target = @target[..size]
-  var total = 0s
+  var counting = 0s, moving = List.filled(methods.size, 0s)
   for _ in 0..repeats {
-    // A real pass reads records that were just written, and that no branch predictor has seen.
-    fill_randomly(edit source, edit @rng)
-    start = Clock.monotonic()
-    scatter.scatter(source, edit target, edit @scratch, record_size, digit, kind.method)
-    total += Clock.monotonic() - start
+    if size <= memorable_size { fill_randomly(edit source, edit @rng) }
+    var start = Clock.monotonic()
+    var starts = List.filled(1 << bits, u32(0))
+    scatter.find_starts(source, edit starts, record_size, digit)
+    counting += Clock.monotonic() - start
+    for index, method in methods {
+      start = Clock.monotonic()
+      var cursors = copy starts
+      scatter.move_records(
+        source,
+        edit target,
+        edit cursors,
+        edit @staging,
+        record_size,
+        digit,
+        method,
+      )
+      moving[index] += Clock.monotonic() - start
+    }
   }
 
-  total.micros() * 1000 / repeats
+  moving.map(time => (counting + time).micros() * 1000 / repeats)
 }
 
 fn fill_randomly(edit bytes: [u8], edit rng: random.Rng) {

@@ -22,7 +22,9 @@ test "a time is for one pass, however often it's repeated" with Clock = FakeCloc
   expect started == [1, 2, 3]
   expect profile.record_counts == [0, 13]
   expect profile.timings.size == 8 * 4
-  for timing in profile.timings { expect timing.nanoseconds == [2_000_000, 2_000_000] }
+
+  // Counting takes one step of the clock, and moving takes another.
+  for timing in profile.timings { expect timing.nanoseconds == [4_000_000, 4_000_000] }
 }
 
 test "passes that don't fit in memory aren't tried" {

@@ -21,7 +21,11 @@ pub Method is Json
 
 // Returns the bytes of working space that a pass needs, besides its source and its target.
 pub fn scratch_size(record_size: RecordSize, bits: DigitBits, method: Method) -> Size {
-  (cursor_size + block_size(record_size, method)) << bits
+  (cursor_size << bits) + staging_size(record_size, bits, method)
+}
+
+pub fn staging_size(record_size: RecordSize, bits: DigitBits, method: Method) -> Size {
+  block_size(record_size, method) << bits
 }
 
 pub fn block_size(record_size: RecordSize, method: Method) -> Size {
@@ -31,78 +35,67 @@ pub fn block_size(record_size: RecordSize, method: Method) -> Size {
   }
 }
 
-// Copies the records to `target` in order of their digit. Those with equal digits keep their order.
-pub fn scatter(
-  source: [u8],
-  edit target: [u8],
-  edit scratch: [u8],
-  record_size: RecordSize,
-  digit: Digit,
-  method: Method,
-) {
-  require target.size == source.size
-  require scratch.size >= scratch_size(record_size, digit.bits, method)
-  require source.size % record_size == 0, source.size / record_size <= max_records
+// Sets each bucket's cursor to the place of its first record.
+pub fn find_starts(source: [u8], edit cursors: [u32], record_size: RecordSize, digit: Digit) {
+  require cursors.size == 1 << digit.bits
   claim never allocates
 
-  // Each arm is compiled for its own size, and so moves a record without calling memcpy.
-  match record_size {
-    1 => scatter_sized(source, edit target, edit scratch, 1, digit, method)
-    2 => scatter_sized(source, edit target, edit scratch, 2, digit, method)
-    4 => scatter_sized(source, edit target, edit scratch, 4, digit, method)
-    8 => scatter_sized(source, edit target, edit scratch, 8, digit, method)
-    12 => scatter_sized(source, edit target, edit scratch, 12, digit, method)
-    16 => scatter_sized(source, edit target, edit scratch, 16, digit, method)
-    24 => scatter_sized(source, edit target, edit scratch, 24, digit, method)
-    32 => scatter_sized(source, edit target, edit scratch, 32, digit, method)
-    64 => scatter_sized(source, edit target, edit scratch, 64, digit, method)
-    else => scatter_sized(source, edit target, edit scratch, record_size, digit, method)
-  }
+  cursors.fill(0)
+  with_constant_size(record_size, size => {
+    for i in 0..source.size / size { cursors[digit.bucket_of(record_at(source, i, size))] += 1 }
+  })
+
+  var start = u32(0)
+  for edit cursor in cursors { start += replace(edit cursor, start) }
 }
 
-inline fn scatter_sized(
+// Copies the records to `target` in order of their digit. Those with equal digits keep their order.
+// Each cursor goes from its bucket's start to its end.
+pub fn move_records(
   source: [u8],
   edit target: [u8],
-  edit scratch: [u8],
+  edit cursors: [u32],
+  edit staging: [u8],
   record_size: RecordSize,
   digit: Digit,
   method: Method,
 ) {
-  used = scratch_size(record_size, digit.bits, method)
-  staging_size = block_size(record_size, method) << digit.bits
-  scratch[..used].edit_split(staging_size, (edit staging, edit cursors) => {
-    count_buckets(source, edit cursors, record_size, digit)
-    counts_to_starts(edit cursors)
-    match method {
-      :direct => scatter_directly(source, edit target, edit cursors, record_size, digit)
-      :staged(block_records) => {
-        stage(source, edit target, edit cursors, edit staging, record_size, digit, block_records)
-        drain(edit target, cursors, staging, record_size, block_records)
-      }
+  require target.size == source.size, cursors.size == 1 << digit.bits
+  require staging.size >= staging_size(record_size, digit.bits, method)
+  claim never allocates
+
+  with_constant_size(record_size, size => match method {
+    :direct => scatter_directly(source, edit target, edit cursors, size, digit)
+    :staged(block_records) => {
+      stage(source, edit target, edit cursors, edit staging, size, digit, block_records)
     }
   })
-}
 
-inline fn count_buckets(source: [u8], edit cursors: [u8], record_size: RecordSize, digit: Digit) {
-  cursors.fill(0)
-  for i in 0..source.size / record_size {
-    _ = advance(edit cursors, digit.bucket_of(record_at(source, i, record_size)))
+  if method is :staged(block_records) {
+    drain(edit target, cursors, staging, record_size, block_records)
   }
 }
 
-fn counts_to_starts(edit cursors: [u8]) {
-  var start = u32(0)
-  for at in 0..cursors.size by cursor_size {
-    count = cursors.load_le32(at)
-    cursors.store_le32(at, start)
-    start += count
+// Each arm is compiled for its own size, and so moves a record without calling memcpy.
+inline fn with_constant_size(record_size: RecordSize, f: fn(RecordSize)) {
+  match record_size {
+    1 => f(1)
+    2 => f(2)
+    4 => f(4)
+    8 => f(8)
+    12 => f(12)
+    16 => f(16)
+    24 => f(24)
+    32 => f(32)
+    64 => f(64)
+    else => f(record_size)
   }
 }
 
 inline fn scatter_directly(
   source: [u8],
   edit target: [u8],
-  edit cursors: [u8],
+  edit cursors: [u32],
   record_size: RecordSize,
   digit: Digit,
 ) {
@@ -121,7 +114,7 @@ inline fn scatter_directly(
 inline fn stage(
   source: [u8],
   edit target: [u8],
-  edit cursors: [u8],
+  edit cursors: [u32],
   edit staging: [u8],
   record_size: RecordSize,
   digit: Digit,
@@ -148,14 +141,14 @@ inline fn stage(
 // its bucket's end, which is where the next bucket starts.
 fn drain(
   edit target: [u8],
-  cursors: [u8],
+  cursors: [u32],
   staging: [u8],
   record_size: RecordSize,
   block_records: BlockRecords,
 ) {
   var start = 0
-  for bucket in 0..cursors.size / cursor_size {
-    end = Int(cursors.load_le32(bucket * cursor_size))
+  for bucket, cursor in cursors {
+    end = Int(cursor)
     first_waiting = max(start, end & ~(block_records - 1))
     if first_waiting < end {
       slot = bucket * block_records + (first_waiting & (block_records - 1))
@@ -176,9 +169,9 @@ inline fn write_and_prefetch(edit target: [u8], at: Int, bytes: [u8]) {
 }
 
 // Adds one to a bucket's cursor, and returns what it was before.
-inline fn advance(edit cursors: [u8], bucket: Int) -> Int {
-  place = cursors.load_le32(bucket * cursor_size)
-  cursors.store_le32(bucket * cursor_size, place + 1)
+inline fn advance(edit cursors: [u32], bucket: Int) -> Int {
+  place = cursors[bucket]
+  cursors[bucket] = place + 1
   place
 }
 

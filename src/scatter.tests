@@ -9,8 +9,10 @@ fn whole_record(record_size: RecordSize, byte_order: ByteOrder = :little) -> Lay
 // The target and the scratch space start dirty, as an earlier pass would leave them.
 fn scattered(source: [u8], record_size: RecordSize, digit: Digit, method: Method) -> List<u8> {
   var target = List.filled(source.size, u8(0xaa))
-  var scratch = List.filled(scratch_size(record_size, digit.bits, method), u8(0x55))
-  scatter(source, edit target, edit scratch, record_size, digit, method)
+  var cursors = List.filled(1 << digit.bits, u32(0x55))
+  var staging = List.filled(staging_size(record_size, digit.bits, method), u8(0x55))
+  find_starts(source, edit cursors, record_size, digit)
+  move_records(source, edit target, edit cursors, edit staging, record_size, digit, method)
   target
 }
 

@@ -12,7 +12,8 @@ pub data Outcome { time: Duration, effect: Effect }
 pub fn sort(edit records: List<u8>, layout: Layout, plan: Plan) -> List<Outcome> uses Clock {
   keys = survey.of(records, layout)
   var spare = resident_buffer(records.size)
-  var scratch = resident_buffer(plan.scratch_size(layout.record_size))
+  record_size = layout.record_size
+  var staging = resident_buffer(plan.scratch_size(record_size))
   var outcomes = List<Outcome>()
   for pass in plan.passes {
     if keys.can_skip(pass.first_bit, pass.choice.bits) {
@@ -23,7 +24,17 @@ pub fn sort(edit records: List<u8>, layout: Layout, plan: Plan) -> List<Outcome>
     digit = layout.digit(pass.first_bit, pass.choice.bits)
     method = pass.choice.method
     start = Clock.monotonic()
-    scatter.scatter(records, edit spare, edit scratch, layout.record_size, digit, method)
+    var cursors = List.filled(1 << digit.bits, u32(0))
+    scatter.find_starts(records, edit cursors, record_size, digit)
+    scatter.move_records(
+      records,
+      edit spare,
+      edit cursors,
+      edit staging,
+      record_size,
+      digit,
+      method,
+    )
     outcomes.push(Outcome { time: Clock.monotonic() - start, effect: :moved })
     swap(edit records, edit spare)
   }
