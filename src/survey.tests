@@ -28,7 +28,11 @@ test "a survey finds what the plain version does" (seed: u32) {
   var records = rng.bytes(record_size).repeat(1 + rng.below(4))
   for _ in 0..rng.below(6) { records[rng.below(records.size)] ^= u8(1) << rng.below(8) }
 
-  survey = of(records, layout)
+  // It's made in two pieces, either of which may be empty.
+  seam = record_size * rng.below(records.size / record_size + 1)
+  var survey = of(records[..seam], layout)
+  survey.extend(of(records[seam..], layout))
+
   is_in_order = records == plain.sorted_by_bits(layout, records, 0, key_bits)
   for bit in 0..key_bits {
     first = plain.key_bit(layout, records, bit)
