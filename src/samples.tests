@@ -1,5 +1,6 @@
-// A profile that's small enough to check by hand.
+// A profile that's small enough to check by hand, and records in pages.
 import ./layout { DigitBits }
+import ./paged { Page, PageShape, Records }
 import ./profile { Profile, Timing }
 import ./scatter { Method }
 
@@ -15,4 +16,17 @@ pub fn small_board() -> Profile {
   timings =
     rows.map(((bits, method, time)) => Timing { bits, method, nanoseconds: [0, time * 1000] })
   Profile { record_size: 4, available_memory: 1 << 30, record_counts: [0, 1000], timings }
+}
+
+// The last page is filled out with bytes that aren't records.
+pub fn pages_of(shape: PageShape, records: [u8]) -> List<Page> {
+  records.chunks(shape.size()).map(chunk => {
+    var page = copy chunk
+    page.grow_to(shape.size(), 0xaa)
+    page
+  })
+}
+
+pub fn paged_records(shape: PageShape, records: [u8]) -> Records {
+  Records.of_pages(shape, records.size / shape.record_size, pages_of(shape, records))
 }

@@ -1,0 +1,43 @@
+import ./samples { paged_records, pages_of }
+
+const pairs = PageShape { record_size: 1, bits: 1 }
+
+// Three parts, with four buckets each. The second bucket is empty in all of them.
+fn alphabet() -> Records {
+  rows: List<(Str, List<u32>)> = [
+    ("abcfgl", [3, 3, 5, 6]),
+    ("hijmn", [0, 0, 3, 5]),
+    ("dek", [2, 2, 3, 3]),
+  ]
+  Records.of_parts(pairs, rows.map(((bytes, ends)) => Part.new(pages_of(pairs, bytes), ends)))
+}
+
+fn Records.joined(self, first: Size, end: Size) -> List<u8> { concat(@runs(first, end)) }
+
+const letters = "abcdefghijklmn"
+
+test "a page holds a power of two of records" {
+  expect [1, 8, 100, 32_769, 65_536].map(size => shape_for(size).records())
+    == [65_536, 8192, 512, 1, 1]
+}
+
+test "any stretch is read by bucket, and then by part" {
+  records = each(alphabet(), paged_records(pairs, letters))
+  for first in 0..=letters.size {
+    for end in first..=letters.size {
+      expect records.joined(first, end) == letters[first..end].bytes
+    }
+  }
+}
+
+test "pages are released once they've been read, and the rest can still be read" {
+  var records = alphabet(), spare = List<Page>(), counts = List<Int>()
+  for position in 0..=letters.size {
+    records.release_before(position, edit spare)
+    counts.push(spare.size)
+    expect records.joined(position, letters.size) == letters[position..].bytes
+  }
+
+  expect counts == [0, 0, 1, 1, 1, 2, 3, 3, 3, 4, 4, 4, 5, 6, 6]
+  expect records.into_pages().size == 2
+}
