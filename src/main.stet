@@ -1,5 +1,6 @@
 // The commands: they read and save files, and print what the other modules work out.
 import cli
+import cores
 import io
 import system
 import unix { Machine }
@@ -8,6 +9,7 @@ import ./measure
 import ./options { Command, JobOptions, Measure, Show }
 import ./plan { Job, Plan }
 import ./profile { Profile }
+import ./record_file
 import ./report { size_text }
 import ./scatter { RecordCount, max_records }
 import ./sorter
@@ -49,14 +51,15 @@ fn run_measure(path: Path, options: Measure) -> Text {
   records = records_in_size(options.size?.bytes else default_measured_size, options.record)
   available = available_memory()
   check_can_save(path)
-  measured = measure.measure(options.record, records, available, round => {
+  use_huge_pages_for(records * options.record)
+  measured = measure.measure(options.record, records, available, cores.count(), round => {
     io.print_error("measuring, round {round} of {measure.rounds}")
   }) catch e {
     amounts = "{size_text(e.needed)}, and {size_text(available)} is available"
     fail Failure.too_little_memory("measuring needs {amounts}. Try a smaller --size")
   }
 
-  save(path, measured.encode())
+  io.save(path, measured.encode()) catch e { fail Failure.write_failed("{e}") }
   report.speeds(measured, records)
 }
 
@@ -87,9 +90,15 @@ fn run_sort(profile_path: Path, input: Path, output: Path, options: JobOptions) 
 
   check_can_save(output)
 
-  var records = read_whole(file, size) catch e { fail Failure.bad_input("{e}") }
-  outcomes = sorter.sort(edit records, job.layout, chosen)
-  save(output, records)
+  sharing = sorter.sharing_for(job, chosen, cores.count())
+  cores.at_most(sharing.cores)
+  use_huge_pages_for(size)
+  var (records, keys) = record_file.read(file, job.records, job.layout) catch e {
+    fail Failure.bad_input("{e}")
+  }
+
+  outcomes = sorter.sort(edit records, keys, job.layout, chosen, sharing)
+  record_file.save(output, records) catch e { fail Failure.write_failed("{e}") }
   report.comparison(job, chosen, outcomes)
 }
 
@@ -159,18 +168,9 @@ fn open_input(path: Path) -> (io.File, Size) {
   }
 }
 
-// The plan was made for `size` bytes, so it fails if the file no longer has that many.
-fn read_whole(file: io.File, size: Size) -> List<u8> {
-  var contents = List.filled(size, u8(0))
-  file.fail_if_changed(() => {
-    if file.size() != size or file.read_at(0, edit contents) != size { fail file.error(:changed) }
-  })
-
-  contents
-}
-
-fn save(path: Path, contents: [u8]) {
-  io.save(path, contents) catch e { fail Failure.write_failed("{e}") }
+// Huge pages make a pass quicker, but each core then takes its memory 2 MiB at a time.
+fn use_huge_pages_for(data_size: Size) {
+  if data_size >= 32 << 20 { cores.use_huge_pages() }
 }
 
 data Abandoned {}

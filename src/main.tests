@@ -123,6 +123,16 @@ test "a key is little-endian and at the start, unless the options say otherwise"
   })
 }
 
+// The file is read in two stretches. Within each, every key is the same.
+test "sort sees the keys on both sides of a seam" with scenarios {
+  with_tool(() => {
+    (high, low) = ("2...".repeat(1 << 17), "1...".repeat(3))
+    write_file("in", high + low)
+    expect run_command("sort board in out --record 4 --key-bits 2").exit_code == 0
+    expect read_file("out") == low + high
+  })
+}
+
 test "an empty file sorts to an empty file" with scenarios {
   with_tool(() => {
     write_file("in", "")

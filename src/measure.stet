@@ -1,10 +1,12 @@
 // Times every kind of pass on this machine, at several sizes of data.
+import parallel
 import random
-import ./layout { DigitBits, Layout, RecordSize, max_digit_bits }
+import ./layout { Digit, DigitBits, Layout, RecordSize, max_digit_bits }
+import ./paged { Page, PageShape, Records }
 import ./plan { memory_needed }
 import ./profile { Nanoseconds, Profile, Timing }
 import ./scatter { Method, RecordCount }
-import ./sorter { resident_buffer }
+import ./waves { Cores, Sharing, Workspace }
 
 // Each round times everything once, and the median is kept. Repeating one measurement back to back
 // would let a busy or throttled moment spoil all of its samples.
@@ -27,6 +29,7 @@ pub fn measure(
   record_size: RecordSize,
   records: RecordCount,
   available_memory: Size,
+  available_cores: Cores,
   on_round: fn(Int),
 ) -> Profile {
   require records > 0
@@ -37,16 +40,16 @@ pub fn measure(
   kinds.retain(kind => memory_needed(record_size, records, kind.scratch_size) <= available_memory)
 
   record_counts = counts_up_to(records, record_size)
-  var bench = Bench.new(record_size, records, kinds)
+  fan_outs =
+    fan_outs_of(kinds, available_memory - memory_needed(record_size, records, 0), available_cores)
+  var bench = Bench.new(record_size, record_counts, fan_outs)
   var samples = List.filled(kinds.size, List.filled(record_counts.size, List<Nanoseconds>()))
   for round in 1..=rounds {
     on_round(round)
     for column, count in record_counts {
-      for bits in 1..=widest_digit(record_size) {
-        rows = rows_with_bits(kinds, bits)
-        if rows.is_empty() { continue }
-        times = bench.time_passes(count, bits, rows.map(row => kinds[row].method))
-        for index, row in rows { samples[row][column].push(times[index]) }
+      for fan_out in fan_outs {
+        times = bench.time_passes(count, fan_out)
+        for index, row in fan_out.rows { samples[row][column].push(times[index]) }
       }
     }
   }
@@ -75,8 +78,17 @@ fn every_kind(record_size: RecordSize) -> List<PassKind> {
   kinds
 }
 
-fn rows_with_bits(kinds: [PassKind], bits: DigitBits) -> List<Int> {
-  List.filled_by(kinds.size, row => row).filter(row => kinds[row].bits == bits)
+// The kinds of pass that have the same number of bits. `rows` are their places in the profile.
+data FanOut { bits: DigitBits, rows: List<Int>, methods: List<Method>, sharing: Sharing }
+
+// Each gets as many cores as have room for their scratch space in `spare_memory`.
+fn fan_outs_of(kinds: [PassKind], spare_memory: Size, available_cores: Cores) -> List<FanOut> {
+  all_rows = List.filled_by(kinds.size, row => row)
+  all_rows.group_by(row => kinds[row].bits).map((bits, rows) => {
+    scratch_size = rows.map(row => kinds[row].scratch_size).max() else panic("no group is empty")
+    cores = (spare_memory / (scratch_size + waves.core_memory(bits))).clamp(1, available_cores)
+    FanOut { bits, rows, methods: rows.map(row => kinds[row].method), sharing: Sharing { cores } }
+  })
 }
 
 fn widest_digit(record_size: RecordSize) -> DigitBits { min(max_digit_bits, 8 * record_size) }
@@ -106,18 +118,24 @@ fn counts_up_to(largest: RecordCount, record_size: RecordSize) -> List<RecordCou
 
 fn median(times: [Nanoseconds]) -> Nanoseconds { times.sorted()[times.size / 2] }
 
-type Bench {
-  layout: Layout,
-  source: List<u8>,
-  target: List<u8>,
-  staging: List<u8>,
-  rng: random.Rng,
-}
+type Bench { layout: Layout, source: Records, workspace: Workspace, rng: random.Rng }
 
-fn Bench.new(record_size: RecordSize, records: RecordCount, kinds: [PassKind]) -> Bench {
-  hungriest = kinds.max_by(kind => kind.scratch_size) else panic("the first kind of pass fits")
-  var source = resident_buffer(records * record_size), rng = random.new(0)
-  fill_randomly(edit source, edit rng)
+// It has room for a wave of each fan-out, over each of these numbers of records.
+fn Bench.new(record_size: RecordSize, record_counts: [RecordCount], fan_outs: [FanOut]) -> Bench {
+  shape = paged.shape_for(record_size)
+  var spare_pages = 0, staging_size = 0
+  for fan_out in fan_outs {
+    for count in record_counts {
+      wave = fan_out.sharing.waves(shape, count, fan_out.bits)[0]
+      spare_pages = max(spare_pages, shape.pages_for(wave.records()))
+      for method in fan_out.methods {
+        for_each_core = scatter.staging_size(record_size, fan_out.bits, method)
+        staging_size = max(staging_size, wave.parts() * for_each_core)
+      }
+    }
+  }
+
+  var rng = random.new(0)
   Bench {
     layout: Layout {
       record_size,
@@ -125,55 +143,62 @@ fn Bench.new(record_size: RecordSize, records: RecordCount, kinds: [PassKind]) -
       key_bits: widest_digit(record_size),
       byte_order: :little,
     },
-    source,
-    target: resident_buffer(records * record_size),
-    staging: resident_buffer(hungriest.scratch_size),
+    source: random_records(shape, record_counts[record_counts.size - 1], edit rng),
+    workspace: Workspace.new(shape, spare_pages, staging_size),
     rng,
   }
 }
 
-// Returns the time of a pass by each method. They all begin by counting the records in the same
-// way, so that's done once, and its time is added to each.
-fn Bench.time_passes(
-  edit self,
-  records: RecordCount,
-  bits: DigitBits,
-  methods: [Method],
-) -> List<Nanoseconds> {
-  record_size = @layout.record_size
-  size = records * record_size
-  digit = @layout.digit(0, bits)
+// Returns the time of a pass by each of the fan-out's methods.
+fn Bench.time_passes(edit self, records: RecordCount, fan_out: FanOut) -> List<Nanoseconds> {
+  shape = @source.shape
+  size = records * shape.record_size
+  digit = @layout.digit(0, fan_out.bits)
   repeats = if size == 0 { max_repeats } else { min(sample_size.ceil_div(size), max_repeats) }
-  edit source = @source[..size]
-  edit target = @target[..size]
-  var counting = 0s, moving = List.filled(methods.size, 0s)
+  var totals = List.filled(fan_out.methods.size, 0s)
   for _ in 0..repeats {
-    if size <= memorable_size { fill_randomly(edit source, edit @rng) }
-    var start = Clock.monotonic()
-    var starts = List.filled(1 << bits, u32(0))
-    scatter.find_starts(source, edit starts, record_size, digit)
-    counting += Clock.monotonic() - start
-    for index, method in methods {
-      start = Clock.monotonic()
-      var cursors = copy starts
-      scatter.move_records(
-        source,
-        edit target,
-        edit cursors,
-        edit @staging,
-        record_size,
-        digit,
-        method,
-      )
-      moving[index] += Clock.monotonic() - start
+    if size <= memorable_size {
+      fresh = random_records(shape, records, edit @rng)
+      add_pass_times(edit totals, fresh, records, edit @workspace, digit, fan_out)
+    } else {
+      add_pass_times(edit totals, @source, records, edit @workspace, digit, fan_out)
     }
   }
 
-  moving.map(time => (counting + time).micros() * 1000 / repeats)
+  totals.map(total => total.micros() * 1000 / repeats)
 }
 
-fn fill_randomly(edit bytes: [u8], edit rng: random.Rng) {
-  words = bytes.size / 8
-  for word in 0..words { bytes.store_le64(8 * word, rng.next()) }
-  for edit byte in bytes[8 * words..] { byte = u8.wrap(rng.next()) }
+// Every method begins a wave by counting its records in the same way. So that's done once, and its
+// time is added to each method's total.
+fn add_pass_times(
+  edit totals: [Duration],
+  source: Records,
+  records: RecordCount,
+  edit workspace: Workspace,
+  digit: Digit,
+  fan_out: FanOut,
+) {
+  for wave in fan_out.sharing.waves(source.shape, records, digit.bits) {
+    var start = Clock.monotonic()
+    counted = waves.count(source, wave, digit)
+    counting = Clock.monotonic() - start
+    for index, method in fan_out.methods {
+      start = Clock.monotonic()
+      parts = workspace.scatter(counted, digit, method)
+      totals[index] += counting + (Clock.monotonic() - start)
+      for part in take parts { workspace.spare.append(part.into_pages()) }
+    }
+  }
+}
+
+fn random_records(shape: PageShape, count: RecordCount, edit rng: random.Rng) -> Records {
+  var seeds = List<Int>()
+  for _ in 0..shape.pages_for(count) { seeds.push(Int.wrap(rng.next())) }
+  pages = parallel.filled_by(seeds.size, index => {
+    var page_rng = random.new(seeds[index])
+    records = min(count - index * shape.records(), shape.records())
+    page_rng.bytes(records * shape.record_size)
+  })
+
+  Records.of_pages(shape, count, pages)
 }

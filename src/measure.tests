@@ -18,7 +18,7 @@ test "one disturbed round doesn't change the time" { expect median([900, 12, 10]
 
 test "a time is for one pass, however often it's repeated" with Clock = FakeClock { step: 2 } {
   var started = List<Int>()
-  profile = measure(1, 13, 1 << 30, round => started.push(round))
+  profile = measure(1, 13, 1 << 30, 4, round => started.push(round))
   expect started == [1, 2, 3]
   expect profile.record_counts == [0, 13]
   expect profile.timings.size == 8 * 4
@@ -29,12 +29,18 @@ test "a time is for one pass, however often it's repeated" with Clock = FakeCloc
 
 test "passes that don't fit in memory aren't tried" {
   data_memory = program_memory + 2 * 10 * 8
-  profile = measure(8, 10, data_memory + 136, _ => {})
+  profile = measure(8, 10, data_memory + 136, 4, _ => {})
   expect profile.timings.map(timing => "{timing.bits} {timing.method}")
     == ["1 direct", "2 direct", "3 direct", "4 direct", "5 direct", "1 staged(8)"]
-  expect measure(8, 10, data_memory + 7, _ => {}) fails TooLittleMemory { .. }
+  expect measure(8, 10, data_memory + 7, 4, _ => {}) fails TooLittleMemory { .. }
+}
+
+test "a fan-out is measured on as many cores as have room" {
+  fan_outs = fan_outs_of(every_kind(8), 140 << 20, 4)
+  expect fan_outs[13..].map(fan_out => (fan_out.bits, fan_out.sharing.cores))
+    == [(14, 4), (15, 4), (16, 2)]
 }
 
 test "a record may be larger than the largest key" {
-  expect measure(1000, 2, program_memory + 5000, _ => {}).record_counts == [0, 2]
+  expect measure(1000, 2, program_memory + 5000, 4, _ => {}).record_counts == [0, 2]
 }

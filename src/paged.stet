@@ -18,6 +18,13 @@ pub fn PageShape.records(self) -> Size { 1 << @bits }
 pub fn PageShape.size(self) -> Size { @record_size << @bits }
 pub fn PageShape.pages_for(self, records: Size) -> Size { records.ceil_div(@records()) }
 
+pub inline fn PageShape.page_of(self, place: Size) -> Size { place >> @bits }
+
+// Returns the byte of its page at which the record in this place starts.
+pub inline fn PageShape.offset_of(self, place: Size) -> Size {
+  (place & (@records() - 1)) * @record_size
+}
+
 // A list of zeros gets its memory only when it's first written, which would then be timed as part
 // of a pass. Any other byte has it mapped now.
 pub fn resident_buffer(size: Size) -> List<u8> { List.filled(size, u8(0xff)) }
@@ -70,11 +77,9 @@ pub fn Records.runs(self, first: Size, end: Size) -> List<[u8]> {
       var place = max(part.start(bucket), from.places[index])
       stop = min(Int(part.ends[bucket]), to.places[index])
       while place < stop {
-        slot = place & (@shape.records() - 1)
-        count = min(stop - place, @shape.records() - slot)
-        runs.push(
-          part.pages[place >> @shape.bits][slot * record_size..(slot + count) * record_size]
-        )
+        rest_of_page = part.pages[@shape.page_of(place)][@shape.offset_of(place)..]
+        count = min(stop - place, @shape.records() - (place & (@shape.records() - 1)))
+        runs.push(rest_of_page[..count * record_size])
         place += count
       }
     }
@@ -90,7 +95,7 @@ pub fn Records.release_before(edit self, position: Size, edit spare: List<Page>)
 
   for index, place in @cut_at(position).places {
     edit part = @parts[index]
-    while part.released < place >> @shape.bits {
+    while part.released < @shape.page_of(place) {
       spare.push(replace(edit part.pages[part.released], []))
       part.released += 1
     }

@@ -1,7 +1,8 @@
-// One pass of a radix sort: count the records in each bucket, and then move each one to its
-// bucket's next free place. Measuring and sorting both run this code.
+// One core's share of a pass: count the records in each bucket, and then move each one to its
+// bucket's next free place. They're read from runs, in order, and written to pages.
 import json { Json }
 import ./layout { Digit, DigitBits, RecordSize }
+import ./paged { Page, PageShape }
 
 // A cursor is a u32, which keeps twice as many buckets in the cache as an Int would.
 const cursor_size = 4
@@ -21,8 +22,10 @@ pub Method is Json
 
 // Returns the bytes of working space that a pass needs, besides its source and its target.
 pub fn scratch_size(record_size: RecordSize, bits: DigitBits, method: Method) -> Size {
-  (cursor_size << bits) + staging_size(record_size, bits, method)
+  cursors_size(bits) + staging_size(record_size, bits, method)
 }
+
+pub fn cursors_size(bits: DigitBits) -> Size { cursor_size << bits }
 
 pub fn staging_size(record_size: RecordSize, bits: DigitBits, method: Method) -> Size {
   block_size(record_size, method) << bits
@@ -36,13 +39,13 @@ pub fn block_size(record_size: RecordSize, method: Method) -> Size {
 }
 
 // Sets each bucket's cursor to the place of its first record.
-pub fn find_starts(source: [u8], edit cursors: [u32], record_size: RecordSize, digit: Digit) {
+pub fn find_starts(source: [[u8]], edit cursors: [u32], record_size: RecordSize, digit: Digit) {
   require cursors.size == 1 << digit.bits
   claim never allocates
 
   cursors.fill(0)
   with_constant_size(record_size, size => {
-    for i in 0..source.size / size { cursors[digit.bucket_of(record_at(source, i, size))] += 1 }
+    for_each_record(source, size, record => { cursors[digit.bucket_of(record)] += 1 })
   })
 
   var start = u32(0)
@@ -52,27 +55,32 @@ pub fn find_starts(source: [u8], edit cursors: [u32], record_size: RecordSize, d
 // Copies the records to `target` in order of their digit. Those with equal digits keep their order.
 // Each cursor goes from its bucket's start to its end.
 pub fn move_records(
-  source: [u8],
-  edit target: [u8],
+  source: [[u8]],
+  edit target: [Page],
   edit cursors: [u32],
   edit staging: [u8],
-  record_size: RecordSize,
+  shape: PageShape,
   digit: Digit,
   method: Method,
 ) {
-  require target.size == source.size, cursors.size == 1 << digit.bits
-  require staging.size >= staging_size(record_size, digit.bits, method)
+  require cursors.size == 1 << digit.bits
+  require staging.size >= staging_size(shape.record_size, digit.bits, method)
   claim never allocates
 
-  with_constant_size(record_size, size => match method {
-    :direct => scatter_directly(source, edit target, edit cursors, size, digit)
-    :staged(block_records) => {
-      stage(source, edit target, edit cursors, edit staging, size, digit, block_records)
-    }
-  })
+  match method {
+    :direct => with_constant_size(shape.record_size, record_size => {
+      scatter_directly(source, edit target, edit cursors, PageShape { ..shape, record_size }, digit)
+    })
+    :staged(wanted) => {
+      // A block is written to one page. None that's measured is larger than that.
+      block_records = min(wanted, shape.records())
+      with_constant_size(shape.record_size, record_size => {
+        sized = PageShape { ..shape, record_size }
+        stage(source, edit target, edit cursors, edit staging, sized, digit, block_records)
+      })
 
-  if method is :staged(block_records) {
-    drain(edit target, cursors, staging, record_size, block_records)
+      drain(edit target, cursors, staging, shape, block_records)
+    }
   }
 }
 
@@ -93,17 +101,16 @@ inline fn with_constant_size(record_size: RecordSize, f: fn(RecordSize)) {
 }
 
 inline fn scatter_directly(
-  source: [u8],
-  edit target: [u8],
+  source: [[u8]],
+  edit target: [Page],
   edit cursors: [u32],
-  record_size: RecordSize,
+  shape: PageShape,
   digit: Digit,
 ) {
-  for i in 0..source.size / record_size {
-    record = record_at(source, i, record_size)
+  for_each_record(source, shape.record_size, record => {
     place = advance(edit cursors, digit.bucket_of(record))
-    write_and_prefetch(edit target, place * record_size, record)
-  }
+    write_and_prefetch(edit target, shape, place, record)
+  })
 }
 
 // The target is cut into blocks from its start, whatever the buckets are. A record waits in the
@@ -112,18 +119,18 @@ inline fn scatter_directly(
 // A bucket that starts partway through a block therefore flushes stale slots over the buckets that
 // end in that block. Their records for it are still staged, and `drain` writes them afterward.
 inline fn stage(
-  source: [u8],
-  edit target: [u8],
+  source: [[u8]],
+  edit target: [Page],
   edit cursors: [u32],
   edit staging: [u8],
-  record_size: RecordSize,
+  shape: PageShape,
   digit: Digit,
-  block_records: BlockRecords,
+  block_records: Size,
 ) {
+  record_size = shape.record_size
   last_slot = block_records - 1
   block_bytes = block_records * record_size
-  for i in 0..source.size / record_size {
-    record = record_at(source, i, record_size)
+  for_each_record(source, record_size, record => {
     bucket = digit.bucket_of(record)
     place = advance(edit cursors, bucket)
     slot = place & last_slot
@@ -132,20 +139,21 @@ inline fn stage(
     staging[slot_start..slot_start + record_size].copy_from(record)
     if slot == last_slot {
       block = staging[block_start..block_start + block_bytes]
-      write_and_prefetch(edit target, (place - last_slot) * record_size, block)
+      write_and_prefetch(edit target, shape, place - last_slot, block)
     }
-  }
+  })
 }
 
 // Writes the records that each bucket has in a block that it never filled. By now each cursor is at
 // its bucket's end, which is where the next bucket starts.
 fn drain(
-  edit target: [u8],
+  edit target: [Page],
   cursors: [u32],
   staging: [u8],
-  record_size: RecordSize,
-  block_records: BlockRecords,
+  shape: PageShape,
+  block_records: Size,
 ) {
+  record_size = shape.record_size
   var start = 0
   for bucket, cursor in cursors {
     end = Int(cursor)
@@ -153,7 +161,8 @@ fn drain(
     if first_waiting < end {
       slot = bucket * block_records + (first_waiting & (block_records - 1))
       waiting = staging[slot * record_size..(slot + end - first_waiting) * record_size]
-      target[first_waiting * record_size..end * record_size].copy_from(waiting)
+      at = shape.offset_of(first_waiting)
+      target[shape.page_of(first_waiting)][at..at + waiting.size].copy_from(waiting)
     }
 
     start = end
@@ -162,10 +171,12 @@ fn drain(
 
 // A processor's own prefetcher follows only a few dozen streams. Asking for the place that this
 // bucket will write next made a pass with hundreds of buckets about twice as fast.
-inline fn write_and_prefetch(edit target: [u8], at: Int, bytes: [u8]) {
+inline fn write_and_prefetch(edit target: [Page], shape: PageShape, place: Size, bytes: [u8]) {
+  edit page = target[shape.page_of(place)][..]
+  at = shape.offset_of(place)
   end = at + bytes.size
-  target[at..end].copy_from(bytes)
-  for ahead in 0..bytes.size by cache_line { target.prefetch(end + ahead + cache_line - 1) }
+  page[at..end].copy_from(bytes)
+  for ahead in 0..bytes.size by cache_line { page.prefetch(end + ahead + cache_line - 1) }
 }
 
 // Adds one to a bucket's cursor, and returns what it was before.
@@ -175,7 +186,12 @@ inline fn advance(edit cursors: [u32], bucket: Int) -> Int {
   place
 }
 
-inline fn record_at(records: [u8], index: Int, record_size: RecordSize) -> [u8] {
-  start = index * record_size
-  records[start..start + record_size]
+inline fn for_each_record(runs: [[u8]], record_size: RecordSize, visit: fn([u8])) {
+  for run in runs {
+    var at = 0
+    while at <= run.size - record_size {
+      visit(run[at..at + record_size])
+      at += record_size
+    }
+  }
 }

@@ -1,19 +1,23 @@
 import random
 import ./layout { ByteOrder, DigitBits, Layout }
 import ./plain
+import ./samples { pages_of }
 
 fn whole_record(record_size: RecordSize, byte_order: ByteOrder = :little) -> Layout {
   Layout { record_size, key_offset: 0, key_bits: 8 * record_size, byte_order }
 }
 
-// The target and the scratch space start dirty, as an earlier pass would leave them.
+// The target and the scratch space start dirty, as an earlier pass would leave them. The source
+// comes in runs of 7 records, and a page holds 16, which is fewer than the largest block.
 fn scattered(source: [u8], record_size: RecordSize, digit: Digit, method: Method) -> List<u8> {
-  var target = List.filled(source.size, u8(0xaa))
+  shape = PageShape { record_size, bits: 4 }
+  runs = source.chunks(7 * record_size).list()
+  var target = pages_of(shape, List.filled(source.size, u8(0xaa)))
   var cursors = List.filled(1 << digit.bits, u32(0x55))
   var staging = List.filled(staging_size(record_size, digit.bits, method), u8(0x55))
-  find_starts(source, edit cursors, record_size, digit)
-  move_records(source, edit target, edit cursors, edit staging, record_size, digit, method)
-  target
+  find_starts(runs, edit cursors, record_size, digit)
+  move_records(runs, edit target, edit cursors, edit staging, shape, digit, method)
+  copy target.flatten()[..source.size]
 }
 
 const methods: List<Method> = [:direct, :staged(2), :staged(8), :staged(32)]

@@ -1,19 +1,26 @@
 // Carries out a plan, and times each of its passes.
-import ./layout { Layout }
-import ./plan { Plan }
-import ./scatter
-import ./survey
+import ./layout { Digit, DigitBits, Layout }
+import ./paged { PageShape, Part, Records }
+import ./plan { Job, Pass, Plan }
+import ./scatter { Method }
+import ./survey { Survey }
+import ./waves { Cores, Sharing, Workspace }
 
 pub type Effect = moved | already_in_order
 
 pub data Outcome { time: Duration, effect: Effect }
 
-// Returns an outcome for each of the plan's passes.
-pub fn sort(edit records: List<u8>, layout: Layout, plan: Plan) -> List<Outcome> uses Clock {
-  keys = survey.of(records, layout)
-  var spare = resident_buffer(records.size)
-  record_size = layout.record_size
-  var staging = resident_buffer(plan.scratch_size(record_size))
+// Returns an outcome for each of the plan's passes. `keys` is the survey of the records.
+pub fn sort(
+  edit records: Records,
+  keys: Survey,
+  layout: Layout,
+  plan: Plan,
+  sharing: Sharing,
+) -> List<Outcome> uses Clock {
+  needed = plan.passes.filter(pass => not keys.can_skip(pass.first_bit, pass.choice.bits))
+  room = room_for(needed, records.shape, records.count, sharing)
+  var workspace = Workspace.new(records.shape, room.spare_pages, room.staging_size)
   var outcomes = List<Outcome>()
   for pass in plan.passes {
     if keys.can_skip(pass.first_bit, pass.choice.bits) {
@@ -22,26 +29,73 @@ pub fn sort(edit records: List<u8>, layout: Layout, plan: Plan) -> List<Outcome>
     }
 
     digit = layout.digit(pass.first_bit, pass.choice.bits)
-    method = pass.choice.method
     start = Clock.monotonic()
-    var cursors = List.filled(1 << digit.bits, u32(0))
-    scatter.find_starts(records, edit cursors, record_size, digit)
-    scatter.move_records(
-      records,
-      edit spare,
-      edit cursors,
-      edit staging,
-      record_size,
-      digit,
-      method,
-    )
+    run_pass(edit records, edit workspace, digit, pass.choice.method, sharing)
     outcomes.push(Outcome { time: Clock.monotonic() - start, effect: :moved })
-    swap(edit records, edit spare)
   }
 
   outcomes
 }
 
-// A list of zeros gets its pages only when they're first written, which would then be timed as part
-// of a pass. Any other byte has them mapped now.
-pub fn resident_buffer(size: Size) -> List<u8> { List.filled(size, u8(0xff)) }
+fn run_pass(
+  edit records: Records,
+  edit workspace: Workspace,
+  digit: Digit,
+  method: Method,
+  sharing: Sharing,
+) {
+  shape = records.shape
+  var parts = List<Part>()
+  for wave in sharing.waves(shape, records.count, digit.bits) {
+    parts.append(workspace.scatter(waves.count(records, wave, digit), digit, method))
+    records.release_before(wave.end(), edit workspace.spare)
+  }
+
+  emptied = replace(edit records, Records.of_parts(shape, parts))
+  workspace.spare.append(emptied.into_pages())
+}
+
+// What the passes need, besides the pages that the records start in.
+data Room { spare_pages: Size, staging_size: Size, total_size: Int }
+
+fn room_for(passes: [Pass], shape: PageShape, records: Size, sharing: Sharing) -> Room {
+  var wave_pages = 0, parts = 0, staging_size = 0, widest: DigitBits = 1, table_size = 0
+  for pass in passes {
+    choice = pass.choice
+    all_waves = sharing.waves(shape, records, choice.bits)
+    part_count = all_waves.sum(wave => wave.parts())
+    for_each_core = scatter.staging_size(shape.record_size, choice.bits, choice.method)
+    wave_pages = max(wave_pages, shape.pages_for(all_waves[0].records()))
+    parts = max(parts, part_count)
+    staging_size = max(staging_size, all_waves[0].parts() * for_each_core)
+    widest = max(widest, choice.bits)
+    table_size = max(table_size, part_count * scatter.cursors_size(choice.bits))
+  }
+
+  // A wave's pages come back after it, apart from one in each part that's only partly read.
+  spare_pages = min(wave_pages + parts, shape.pages_for(records))
+
+  // A pass reads the tables of the one before it while it makes its own.
+  bookkeeping = 2 * table_size + sharing.cores * waves.core_memory(widest)
+  Room {
+    spare_pages,
+    staging_size,
+    total_size: spare_pages * shape.size() + staging_size + bookkeeping,
+  }
+}
+
+// Of `plan.program_memory`, this much isn't there for cores to use.
+const fixed_memory = 4 << 20
+
+// A plan's memory is counted for one core and two copies of the file. More cores join in as far as
+// they fit in what that leaves over.
+pub fn sharing_for(job: Job, plan: Plan, available_cores: Cores) -> Sharing {
+  shape = paged.shape_for(job.layout.record_size)
+  budget = plan.memory(job) - fixed_memory - job.records * shape.record_size
+  for cores in reverse 2..=available_cores {
+    sharing = Sharing { cores }
+    if room_for(plan.passes, shape, job.records, sharing).total_size <= budget { return sharing }
+  }
+
+  Sharing { cores: 1 }
+}

@@ -1,8 +1,8 @@
 import random
 import ./layout { ByteOrder }
 import ./plain
-import ./plan { Choice, Pass }
-import ./scatter { Method }
+import ./plan { Choice }
+import ./samples { paged_records }
 
 const methods: List<Method> = [:direct, :staged(2), :staged(4), :staged(16)]
 
@@ -40,6 +40,21 @@ fn random_records(edit rng: random.Rng, layout: Layout) -> List<u8> {
   records
 }
 
+// Pages and parts are tiny, so that a few records take several waves.
+fn sort_in_pages(
+  edit rng: random.Rng,
+  edit bytes: List<u8>,
+  layout: Layout,
+  plan: Plan,
+) -> List<Outcome> {
+  var records =
+    paged_records(PageShape { record_size: layout.record_size, bits: rng.below(5) }, bytes)
+  sharing = Sharing { cores: 1 + rng.below(4), least_part_pages: 1 + rng.below(3) }
+  outcomes = sort(edit records, survey.of(bytes, layout), layout, plan, sharing)
+  bytes = concat(records.runs(0, records.count))
+  outcomes
+}
+
 test "every plan gives the order of a plain stable sort" (seed: u32) {
   var rng = random.new(seed)
   layout = random_layout(edit rng)
@@ -48,7 +63,7 @@ test "every plan gives the order of a plain stable sort" (seed: u32) {
   for _ in 0..2 {
     plan = random_plan(edit rng, layout.key_bits)
     var records = copy input
-    expect sort(edit records, layout, plan).size == plan.passes.size
+    expect sort_in_pages(edit rng, edit records, layout, plan).size == plan.passes.size
     expect records == expected
   }
 }
@@ -57,16 +72,30 @@ test "text sorts as a big-endian key" (seed: u32) {
   var rng = random.new(seed)
   layout = Layout { record_size: 4, key_offset: 1, key_bits: 24, byte_order: :big }
   var records = copy "1pig2cow3cat4pig5cow".bytes
-  _ = sort(edit records, layout, random_plan(edit rng, 24))
+  plan = random_plan(edit rng, 24)
+  _ = sort_in_pages(edit rng, edit records, layout, plan)
   expect records == "3cat2cow5cow1pig4pig".bytes
 }
 
-test "a pass that moves nothing doesn't disturb the passes around it" {
+test "a pass that moves nothing doesn't disturb the passes around it" (seed: u32) {
+  var rng = random.new(seed)
   layout = Layout { record_size: 4, key_offset: 1, key_bits: 24, byte_order: :big }
   choice = Choice { bits: 8, method: :direct, cost: 0 }
   plan = Plan { passes: [0, 8, 16].map(first_bit => Pass { first_bit, choice }), cost: 0 }
   var records = copy "1pit2bin3pin4big".bytes
-  outcomes = sort(edit records, layout, plan)
+  outcomes = sort_in_pages(edit rng, edit records, layout, plan)
   expect outcomes.map(outcome => outcome.effect) == [:moved, :already_in_order, :moved]
   expect records == "4big2bin3pin1pit".bytes
+}
+
+fn cores_for(records: Size, bits: DigitBits, method: Method) -> Cores {
+  layout = Layout { record_size: 8, key_offset: 0, key_bits: bits, byte_order: :little }
+  plan = Plan { passes: [Pass { first_bit: 0, choice: Choice { bits, method, cost: 0 } }], cost: 0 }
+  sharing_for(Job { layout, records, memory: 1 << 40 }, plan, 4).cores
+}
+
+test "cores join in only as far as they fit in the plan's memory" {
+  expect cores_for(1 << 17, 11, :direct) == 4
+  expect cores_for(1 << 17, 16, :staged(128)) == 1
+  expect cores_for(1 << 26, 16, :staged(128)) == 4
 }

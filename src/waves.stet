@@ -1,0 +1,102 @@
+// Shares a pass among cores. The records are cut into parts, and each wave of the pass scatters one
+// part on each core. Measuring and sorting both run this code.
+import parallel
+import ./layout { Digit, DigitBits, RecordSize }
+import ./paged { Page, PageShape, Part, Records, resident_buffer }
+import ./scatter { Method }
+
+// Small parts are quicker to write, but the next pass pays for each bucket of each part. So parts
+// grow with the fan-out, from `least_part_pages` to four times that.
+pub data Sharing { cores: Cores, least_part_pages: Size = 64 }
+
+pub type Cores = Int where 1 <= it <= 256
+
+const buckets_for_each_page = 32
+
+// Each part is visited to find where another starts, so a huge file has larger parts, and not more.
+const usual_most_parts = 1024
+
+// The positions at which a wave's parts start, and then the one where the last of them ends.
+pub data Wave { bounds: List<Size> }
+
+pub fn Wave.parts(self) -> Size { @bounds.size - 1 }
+pub fn Wave.end(self) -> Size { @bounds[@parts()] }
+pub fn Wave.records(self) -> Size { @end() - @bounds[0] }
+
+// The parts are whole pages, and all but the last have the same size. No records make one part.
+pub fn Sharing.waves(self, shape: PageShape, records: Size, bits: DigitBits) -> List<Wave> {
+  if records == 0 { return [Wave { bounds: [0, 0] }] }
+
+  pages = shape.pages_for(records)
+  suited = ((1 << bits) / buckets_for_each_page).clamp(@least_part_pages, 4 * @least_part_pages)
+  wave_count = pages.ceil_div(@cores * max(suited, pages / usual_most_parts))
+  part_records = pages.ceil_div(@cores * wave_count) * shape.records()
+  var waves = List<Wave>()
+  for first in 0..records by @cores * part_records {
+    parts = min((records - first).ceil_div(part_records), @cores)
+    waves.push(Wave {
+      bounds: List.filled_by(parts + 1, i => min(first + i * part_records, records)),
+    })
+  }
+
+  waves
+}
+
+// The memory that a core may take besides its staging: its stack and its allocator's slack, and a
+// few cursors and runs for each bucket.
+pub fn core_memory(bits: DigitBits) -> Size { (1 << 20) + (40 << bits) }
+
+// A part whose buckets have been counted, but whose records haven't moved.
+pub type Counted { runs: List<[u8]>, records: Size, starts: List<u32> }
+
+pub fn count(source: Records, wave: Wave, digit: Digit) -> List<Counted> {
+  parallel.filled_by(wave.parts(), index => {
+    (first, end) = (wave.bounds[index], wave.bounds[index + 1])
+    runs = source.runs(first, end)
+    var starts = List.filled(1 << digit.bits, u32(0))
+    scatter.find_starts(runs, edit starts, source.shape.record_size, digit)
+    Counted { runs, records: end - first, starts }
+  })
+}
+
+// The pages and the staging buffers that passes write to.
+pub type Workspace { shape: PageShape, pub spare: List<Page>, staging: List<u8> }
+
+pub fn Workspace.new(shape: PageShape, spare_pages: Size, staging_size: Size) -> Workspace {
+  Workspace {
+    shape,
+    spare: parallel.filled_by(spare_pages, _ => resident_buffer(shape.size())),
+    staging: resident_buffer(staging_size),
+  }
+}
+
+// Scatters each part into spare pages. The newest go first, as they're likeliest to be in a cache.
+pub fn Workspace.scatter(edit self, wave: [Counted], digit: Digit, method: Method) -> List<Part> {
+  shape = @shape
+  var targets = List<List<Page>>()
+  for part in wave {
+    targets.push(@spare.split_off(@spare.size - shape.pages_for(part.records)))
+  }
+
+  var cursors = wave.map(part => copy part.starts)
+  staging_size = scatter.staging_size(shape.record_size, digit.bits, method)
+  edit staging = @staging[..]
+  parallel.each_index(wave.size, index => {
+    scatter.move_records(
+      wave[index].runs,
+      edit targets[index],
+      edit cursors[index],
+      edit staging.chunk(index, staging_size),
+      shape,
+      digit,
+      method,
+    )
+  })
+
+  var parts = List<Part>()
+  for index, pages in take targets {
+    parts.push(Part.new(pages, replace(edit cursors[index], [])))
+  }
+
+  parts
+}
