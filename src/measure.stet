@@ -129,7 +129,7 @@ fn Bench.new(record_size: RecordSize, record_counts: [RecordCount], fan_outs: [F
       wave = fan_out.sharing.waves(shape, count, fan_out.bits)[0]
       spare_pages = max(spare_pages, shape.pages_for(wave.records()))
       for method in fan_out.methods {
-        for_each_core = scatter.staging_size(record_size, fan_out.bits, method)
+        for_each_core = waves.staging_for_each_core(record_size, fan_out.bits, method)
         staging_size = max(staging_size, wave.parts() * for_each_core)
       }
     }

@@ -10,6 +10,7 @@ pub const max_records = (1 << 32) - 1
 
 // Only prefetching depends on this, so a machine with other lines gets the same answers.
 const cache_line = 64
+const read_ahead = 2048
 
 pub type RecordCount = Int where 0 <= it <= max_records
 
@@ -39,7 +40,12 @@ pub fn block_size(record_size: RecordSize, method: Method) -> Size {
 }
 
 // Sets each bucket's cursor to the place of its first record.
-pub fn find_starts(source: [[u8]], edit cursors: [u32], record_size: RecordSize, digit: Digit) {
+pub simd fn find_starts(
+  source: [[u8]],
+  edit cursors: [u32],
+  record_size: RecordSize,
+  digit: Digit,
+) {
   require cursors.size == 1 << digit.bits
   claim never allocates
 
@@ -54,7 +60,7 @@ pub fn find_starts(source: [[u8]], edit cursors: [u32], record_size: RecordSize,
 
 // Copies the records to `target` in order of their digit. Those with equal digits keep their order.
 // Each cursor goes from its bucket's start to its end.
-pub fn move_records(
+pub simd fn move_records(
   source: [[u8]],
   edit target: [Page],
   edit cursors: [u32],
@@ -136,7 +142,7 @@ inline fn stage(
     slot = place & last_slot
     block_start = bucket * block_bytes
     slot_start = block_start + slot * record_size
-    staging[slot_start..slot_start + record_size].copy_from(record)
+    copy_bytes(edit staging[slot_start..slot_start + record_size], record)
     if slot == last_slot {
       block = staging[block_start..block_start + block_bytes]
       write_and_prefetch(edit target, shape, place - last_slot, block)
@@ -175,8 +181,38 @@ inline fn write_and_prefetch(edit target: [Page], shape: PageShape, place: Size,
   edit page = target[shape.page_of(place)][..]
   at = shape.offset_of(place)
   end = at + bytes.size
-  page[at..end].copy_from(bytes)
+  copy_bytes(edit page[at..end], bytes)
   for ahead in 0..bytes.size by cache_line { page.prefetch(end + ahead + cache_line - 1) }
+}
+
+// Calling memcpy costs more than moving a short record does. The last two moves may overlap.
+inline fn copy_bytes(edit to: [u8], from: [u8]) {
+  require to.size == from.size
+
+  size = from.size
+  if size > 1024 or size < 4 {
+    to.copy_from(from)
+  } else if size >= 32 {
+    var at = 0
+    while at < size - 32 {
+      to[at..at + 32].copy_from(from[at..at + 32])
+      at += 32
+    }
+
+    to[size - 32..size].copy_from(from[size - 32..size])
+  } else if size >= 16 {
+    copy_both_ends(edit to, from, 16)
+  } else if size >= 8 {
+    copy_both_ends(edit to, from, 8)
+  } else {
+    copy_both_ends(edit to, from, 4)
+  }
+}
+
+inline fn copy_both_ends(edit to: [u8], from: [u8], width: Size) {
+  to[..width].copy_from(from[..width])
+  last = from.size - width
+  if last > 0 { to[last..last + width].copy_from(from[last..last + width]) }
 }
 
 // Adds one to a bucket's cursor, and returns what it was before.
@@ -190,6 +226,7 @@ inline fn for_each_record(runs: [[u8]], record_size: RecordSize, visit: fn([u8])
   for run in runs {
     var at = 0
     while at <= run.size - record_size {
+      for line in 0..min(record_size, 256) by cache_line { run.prefetch(at + read_ahead + line) }
       visit(run[at..at + record_size])
       at += record_size
     }

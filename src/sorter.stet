@@ -64,7 +64,7 @@ fn room_for(passes: [Pass], shape: PageShape, records: Size, sharing: Sharing) -
     choice = pass.choice
     all_waves = sharing.waves(shape, records, choice.bits)
     part_count = all_waves.sum(wave => wave.parts())
-    for_each_core = scatter.staging_size(shape.record_size, choice.bits, choice.method)
+    for_each_core = waves.staging_for_each_core(shape.record_size, choice.bits, choice.method)
     wave_pages = max(wave_pages, shape.pages_for(all_waves[0].records()))
     parts = max(parts, part_count)
     staging_size = max(staging_size, all_waves[0].parts() * for_each_core)

@@ -46,6 +46,19 @@ pub fn Sharing.waves(self, shape: PageShape, records: Size, bits: DigitBits) -> 
 // few cursors and runs for each bucket.
 pub fn core_memory(bits: DigitBits) -> Size { (1 << 20) + (40 << bits) }
 
+// Cores that write to the same cache line slow each other down, so this is left between them.
+const gap = 128
+
+pub fn staging_for_each_core(record_size: RecordSize, bits: DigitBits, method: Method) -> Size {
+  scatter.staging_size(record_size, bits, method) + gap
+}
+
+fn new_cursors(bits: DigitBits) -> List<u32> {
+  var cursors = List.filled((1 << bits) + gap / 4, u32(0))
+  cursors.truncate(1 << bits)
+  cursors
+}
+
 // A part whose buckets have been counted, but whose records haven't moved.
 pub type Counted { runs: List<[u8]>, records: Size, starts: List<u32> }
 
@@ -53,7 +66,7 @@ pub fn count(source: Records, wave: Wave, digit: Digit) -> List<Counted> {
   parallel.filled_by(wave.parts(), index => {
     (first, end) = (wave.bounds[index], wave.bounds[index + 1])
     runs = source.runs(first, end)
-    var starts = List.filled(1 << digit.bits, u32(0))
+    var starts = new_cursors(digit.bits)
     scatter.find_starts(runs, edit starts, source.shape.record_size, digit)
     Counted { runs, records: end - first, starts }
   })
@@ -78,10 +91,12 @@ pub fn Workspace.scatter(edit self, wave: [Counted], digit: Digit, method: Metho
     targets.push(@spare.split_off(@spare.size - shape.pages_for(part.records)))
   }
 
-  var cursors = wave.map(part => copy part.starts)
-  staging_size = scatter.staging_size(shape.record_size, digit.bits, method)
+  var cursors = List.filled(wave.size, List<u32>())
+  staging_size = staging_for_each_core(shape.record_size, digit.bits, method)
   edit staging = @staging[..]
   parallel.each_index(wave.size, index => {
+    cursors[index] = new_cursors(digit.bits)
+    cursors[index].copy_from(wave[index].starts)
     scatter.move_records(
       wave[index].runs,
       edit targets[index],
