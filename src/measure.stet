@@ -12,7 +12,7 @@ import ./waves { Cores, Sharing, Workspace }
 // would let a busy or throttled moment spoil all of its samples.
 pub const rounds = 3
 
-const staging_block_sizes = [64, 256, 1024]
+const staging_block_sizes = [64, 256, paged.largest_block_size]
 const smallest_data_size = 64 << 10
 
 // The clock counts microseconds, so a small pass is repeated until it has moved this many bytes.
@@ -196,7 +196,7 @@ fn random_records(shape: PageShape, count: RecordCount, edit rng: random.Rng) ->
   for _ in 0..shape.pages_for(count) { seeds.push(Int.wrap(rng.next())) }
   pages = parallel.filled_by(seeds.size, index => {
     var page_rng = random.new(seeds[index])
-    records = min(count - index * shape.records(), shape.records())
+    records = min(count - index * shape.records, shape.records)
     page_rng.bytes(records * shape.record_size)
   })
 

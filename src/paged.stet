@@ -4,26 +4,54 @@ import ./layout { RecordSize }
 
 pub type Page = List<u8>
 
-// A page holds `1 << bits` records.
-pub data PageShape { record_size: RecordSize, bits: PageBits }
+// The allocator wastes nothing on a list of this size. It would add up to a quarter to some others.
+const page_size = 32 << 10
 
-type PageBits = Int where 0 <= it <= 16
+pub const largest_block_size = 1024
 
-// The largest pages that fit in 64 KiB.
+// A page holds `records`. The last two fields are for dividing by that.
+pub data PageShape { record_size: RecordSize, records: PageRecords, shift: Shift, reciprocal: u64 }
+
+type PageRecords = Int where 1 <= it <= page_size
+type Shift = Int where 0 <= it < 16
+
+pub fn PageShape.new(record_size: RecordSize, records: PageRecords) -> PageShape {
+  require records.is_power_of_two() or not record_size.is_power_of_two()
+
+  PageShape {
+    record_size,
+    records,
+    shift: records.trailing_zeros(),
+    reciprocal: u64.max_value() / u64(records),
+  }
+}
+
+// As many records as fit in a page and make whole staging blocks, or else a single record.
 pub fn shape_for(record_size: RecordSize) -> PageShape {
-  PageShape { record_size, bits: ((64 << 10) / record_size).bit_width() - 1 }
+  block_records = 1 << (max(largest_block_size / record_size, 1).bit_width() - 1)
+  PageShape.new(record_size, max(page_size / record_size / block_records, 1) * block_records)
 }
 
-pub fn PageShape.records(self) -> Size { 1 << @bits }
-pub fn PageShape.size(self) -> Size { @record_size << @bits }
-pub fn PageShape.pages_for(self, records: Size) -> Size { records.ceil_div(@records()) }
+pub fn PageShape.size(self) -> Size { @record_size * @records }
+pub fn PageShape.pages_for(self, records: Size) -> Size { records.ceil_div(@records) }
 
-pub inline fn PageShape.page_of(self, place: Size) -> Size { place >> @bits }
-
-// Returns the byte of its page at which the record in this place starts.
-pub inline fn PageShape.offset_of(self, place: Size) -> Size {
-  (place & (@records() - 1)) * @record_size
+// The memory that a page may take, once the allocator has rounded it up.
+pub fn PageShape.footprint(self) -> Size {
+  if @size() <= page_size { page_size } else { @size() * 5 / 4 }
 }
+
+// The most records that a staging block can have, and never cross from one page to the next.
+pub fn PageShape.most_block_records(self) -> Size { 1 << @shift }
+
+// Returns the page that has the record in this place, and the record's slot there. It doesn't
+// divide, since a pass asks for every record.
+pub inline fn PageShape.locate(self, place: u32) -> (Size, Slot) {
+  if @record_size.is_power_of_two() { return (place >> @shift, Int(place) & ((1 << @shift) - 1)) }
+  page = u32((u64(place) + 1).mul_high(@reciprocal))
+  (page, Int(place) - Int(page) * @records)
+}
+
+type Slot = Int where 0 <= it < page_size
 
 // A list of zeros gets its memory only when it's first written, which would then be timed as part
 // of a pass. Any other byte has it mapped now.
@@ -77,9 +105,9 @@ pub fn Records.runs(self, first: Size, end: Size) -> List<[u8]> {
       var place = max(part.start(bucket), from.places[index])
       stop = min(Int(part.ends[bucket]), to.places[index])
       while place < stop {
-        rest_of_page = part.pages[@shape.page_of(place)][@shape.offset_of(place)..]
-        count = min(stop - place, @shape.records() - (place & (@shape.records() - 1)))
-        runs.push(rest_of_page[..count * record_size])
+        (page, slot) = @shape.locate(u32(place))
+        count = min(stop - place, @shape.records - slot)
+        runs.push(part.pages[page][slot * record_size..(slot + count) * record_size])
         place += count
       }
     }
@@ -95,7 +123,7 @@ pub fn Records.release_before(edit self, position: Size, edit spare: List<Page>)
 
   for index, place in @cut_at(position).places {
     edit part = @parts[index]
-    while part.released < @shape.page_of(place) {
+    while part.released < place / @shape.records {
       spare.push(replace(edit part.pages[part.released], []))
       part.released += 1
     }

@@ -1,6 +1,6 @@
 import ./samples { paged_records, pages_of }
 
-const pairs = PageShape { record_size: 1, bits: 1 }
+const pairs = PageShape.new(1, 2)
 
 // Three parts, with four buckets each. The second bucket is empty in all of them.
 fn alphabet() -> Records {
@@ -16,9 +16,19 @@ fn Records.joined(self, first: Size, end: Size) -> List<u8> { concat(@runs(first
 
 const letters = "abcdefghijklmn"
 
-test "a page holds a power of two of records" {
-  expect [1, 8, 100, 32_769, 65_536].map(size => shape_for(size).records())
-    == [65_536, 8192, 512, 1, 1]
+test "a page holds whole staging blocks, or one large record" {
+  expect [1, 8, 12, 100, 5000, 32_769, 65_536].map(size => shape_for(size).records)
+    == [32_768, 4096, 2688, 320, 6, 1, 1]
+}
+
+test "a place is located as dividing would" (record_size: RecordSize, any_place: u32) {
+  for size in [record_size, record_size % 200 + 1] {
+    shape = shape_for(size)
+    page_start = any_place - any_place % u32(shape.records)
+    for place in [any_place, page_start, page_start -% 1, u32.max_value()] {
+      expect shape.locate(place) == (Int(place) / shape.records, Int(place) % shape.records)
+    }
+  }
 }
 
 test "any stretch is read by bucket, and then by part" {

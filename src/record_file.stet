@@ -6,7 +6,7 @@ import ./paged { Page, PageShape, Records }
 import ./survey { Survey }
 
 // Handing work to a core costs a few microseconds, so each takes this many pages at once.
-const pages_at_a_time = 8
+const pages_at_a_time = 16
 
 // The plan was made for `count` records, so it fails if the file no longer has that many.
 pub fn read(file: io.File, count: Size, layout: Layout) -> (Records, Survey) {
@@ -58,7 +58,7 @@ fn read_stretch(
 }
 
 pub fn save(path: Path, records: Records) {
-  step = pages_at_a_time * records.shape.records()
+  step = pages_at_a_time * records.shape.records
   io.save_with(path, add => {
     for first in 0..records.count by step {
       for run in records.runs(first, min(first + step, records.count)) { add(run) }

@@ -78,8 +78,8 @@ pub simd fn move_records(
       scatter_directly(source, edit target, edit cursors, PageShape { ..shape, record_size }, digit)
     })
     :staged(wanted) => {
-      // A block is written to one page. None that's measured is larger than that.
-      block_records = min(wanted, shape.records())
+      // This only cuts a block that's larger than any that's measured.
+      block_records = min(wanted, shape.most_block_records())
       with_constant_size(shape.record_size, record_size => {
         sized = PageShape { ..shape, record_size }
         stage(source, edit target, edit cursors, edit staging, sized, digit, block_records)
@@ -167,8 +167,9 @@ fn drain(
     if first_waiting < end {
       slot = bucket * block_records + (first_waiting & (block_records - 1))
       waiting = staging[slot * record_size..(slot + end - first_waiting) * record_size]
-      at = shape.offset_of(first_waiting)
-      target[shape.page_of(first_waiting)][at..at + waiting.size].copy_from(waiting)
+      (page, page_slot) = shape.locate(u32(first_waiting))
+      at = page_slot * record_size
+      copy_bytes(edit target[page][at..at + waiting.size], waiting)
     }
 
     start = end
@@ -178,8 +179,9 @@ fn drain(
 // A processor's own prefetcher follows only a few dozen streams. Asking for the place that this
 // bucket will write next made a pass with hundreds of buckets about twice as fast.
 inline fn write_and_prefetch(edit target: [Page], shape: PageShape, place: Size, bytes: [u8]) {
-  edit page = target[shape.page_of(place)][..]
-  at = shape.offset_of(place)
+  (index, slot) = shape.locate(u32(place))
+  edit page = target[index][..]
+  at = slot * shape.record_size
   end = at + bytes.size
   copy_bytes(edit page[at..end], bytes)
   for ahead in 0..bytes.size by cache_line { page.prefetch(end + ahead + cache_line - 1) }

@@ -8,9 +8,9 @@ fn whole_record(record_size: RecordSize, byte_order: ByteOrder = :little) -> Lay
 }
 
 // The target and the scratch space start dirty, as an earlier pass would leave them. The source
-// comes in runs of 7 records, and a page holds 16, which is fewer than the largest block.
+// comes in runs of 7 records, and no page holds a whole number of the largest blocks.
 fn scattered(source: [u8], record_size: RecordSize, digit: Digit, method: Method) -> List<u8> {
-  shape = PageShape { record_size, bits: 4 }
+  shape = PageShape.new(record_size, if record_size.is_power_of_two() { 16 } else { 48 })
   runs = source.chunks(7 * record_size).list()
   var target = pages_of(shape, List.filled(source.size, u8(0xaa)))
   var cursors = List.filled(1 << digit.bits, u32(0x55))

@@ -80,7 +80,7 @@ fn room_for(passes: [Pass], shape: PageShape, records: Size, sharing: Sharing) -
   Room {
     spare_pages,
     staging_size,
-    total_size: spare_pages * shape.size() + staging_size + bookkeeping,
+    total_size: spare_pages * shape.footprint() + staging_size + bookkeeping,
   }
 }
 
@@ -91,7 +91,7 @@ const fixed_memory = 4 << 20
 // they fit in what that leaves over.
 pub fn sharing_for(job: Job, plan: Plan, available_cores: Cores) -> Sharing {
   shape = paged.shape_for(job.layout.record_size)
-  budget = plan.memory(job) - fixed_memory - job.records * shape.record_size
+  budget = plan.memory(job) - fixed_memory - shape.pages_for(job.records) * shape.footprint()
   for cores in reverse 2..=available_cores {
     sharing = Sharing { cores }
     if room_for(plan.passes, shape, job.records, sharing).total_size <= budget { return sharing }

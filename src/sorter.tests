@@ -47,8 +47,9 @@ fn sort_in_pages(
   layout: Layout,
   plan: Plan,
 ) -> List<Outcome> {
-  var records =
-    paged_records(PageShape { record_size: layout.record_size, bits: rng.below(5) }, bytes)
+  odd_factor = if layout.record_size.is_power_of_two() { 1 } else { 1 + 2 * rng.below(2) }
+  shape = PageShape.new(layout.record_size, odd_factor << rng.below(5))
+  var records = paged_records(shape, bytes)
   sharing = Sharing { cores: 1 + rng.below(4), least_part_pages: 1 + rng.below(3) }
   outcomes = sort(edit records, survey.of(bytes, layout), layout, plan, sharing)
   bytes = concat(records.runs(0, records.count))

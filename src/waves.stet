@@ -6,12 +6,12 @@ import ./paged { Page, PageShape, Part, Records, resident_buffer }
 import ./scatter { Method }
 
 // Small parts are quicker to write, but the next pass pays for each bucket of each part. So parts
-// grow with the fan-out, from `least_part_pages` to four times that.
-pub data Sharing { cores: Cores, least_part_pages: Size = 64 }
+// grow with the fan-out, from `least_part_pages` to twice that.
+pub data Sharing { cores: Cores, least_part_pages: Size = 128 }
 
 pub type Cores = Int where 1 <= it <= 256
 
-const buckets_for_each_page = 32
+const buckets_for_each_page = 16
 
 // Each part is visited to find where another starts, so a huge file has larger parts, and not more.
 const usual_most_parts = 1024
@@ -28,9 +28,9 @@ pub fn Sharing.waves(self, shape: PageShape, records: Size, bits: DigitBits) -> 
   if records == 0 { return [Wave { bounds: [0, 0] }] }
 
   pages = shape.pages_for(records)
-  suited = ((1 << bits) / buckets_for_each_page).clamp(@least_part_pages, 4 * @least_part_pages)
+  suited = ((1 << bits) / buckets_for_each_page).clamp(@least_part_pages, 2 * @least_part_pages)
   wave_count = pages.ceil_div(@cores * max(suited, pages / usual_most_parts))
-  part_records = pages.ceil_div(@cores * wave_count) * shape.records()
+  part_records = pages.ceil_div(@cores * wave_count) * shape.records
   var waves = List<Wave>()
   for first in 0..records by @cores * part_records {
     parts = min((records - first).ceil_div(part_records), @cores)

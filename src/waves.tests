@@ -1,8 +1,8 @@
 const eight_bytes = paged.shape_for(8)
 
 fn bounds_in_pages(sharing: Sharing, pages: Size, bits: DigitBits) -> List<List<Int>> {
-  all_waves = sharing.waves(eight_bytes, pages * eight_bytes.records(), bits)
-  all_waves.map(wave => wave.bounds.map(bound => bound / eight_bytes.records()))
+  all_waves = sharing.waves(eight_bytes, pages * eight_bytes.records, bits)
+  all_waves.map(wave => wave.bounds.map(bound => bound / eight_bytes.records))
 }
 
 test "records are shared evenly, in as few waves as will hold them" {
@@ -15,7 +15,7 @@ test "records are shared evenly, in as few waves as will hold them" {
 
 test "parts grow with the fan-out, up to a limit" {
   sharing = Sharing { cores: 1, least_part_pages: 4 }
-  expect [7, 8, 9, 16].map(bits => bounds_in_pages(sharing, 32, bits).size) == [8, 4, 2, 2]
+  expect [1, 6, 7, 16].map(bits => bounds_in_pages(sharing, 32, bits).size) == [8, 8, 4, 4]
 }
 
 test "a huge file has larger parts" {
