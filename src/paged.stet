@@ -116,6 +116,15 @@ pub fn Records.runs(self, first: Size, end: Size) -> List<[u8]> {
   runs
 }
 
+// Fills `target` with records, from position `first` on.
+pub fn Records.copy_to(self, edit target: [u8], first: Size) {
+  var at = 0
+  for run in @runs(first, first + target.size / @shape.record_size) {
+    target[at..at + run.size].copy_from(run)
+    at += run.size
+  }
+}
+
 // Moves to `spare` the pages that are full of records from before `position`, which can't be read
 // again. Each part keeps at most one page that has any of those.
 pub fn Records.release_before(edit self, position: Size, edit spare: List<Page>) {

@@ -12,7 +12,11 @@ fn alphabet() -> Records {
   Records.of_parts(pairs, rows.map(((bytes, ends)) => Part.new(pages_of(pairs, bytes), ends)))
 }
 
-fn Records.joined(self, first: Size, end: Size) -> List<u8> { concat(@runs(first, end)) }
+fn Records.joined(self, first: Size, end: Size) -> List<u8> {
+  var bytes = List.filled(end - first, u8(0))
+  @copy_to(edit bytes, first)
+  bytes
+}
 
 const letters = "abcdefghijklmn"
 

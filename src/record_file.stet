@@ -8,6 +8,9 @@ import ./survey { Survey }
 // Handing work to a core costs a few microseconds, so each takes this many pages at once.
 const pages_at_a_time = 16
 
+const saved_piece_size = 512 << 10
+const pieces_for_each_write = 4
+
 // The plan was made for `count` records, so it fails if the file no longer has that many.
 pub fn read(file: io.File, count: Size, layout: Layout) -> (Records, Survey) {
   shape = paged.shape_for(layout.record_size)
@@ -57,11 +60,20 @@ fn read_stretch(
   stretch
 }
 
+// The cores gather a few pieces side by side, which are then written with one call.
 pub fn save(path: Path, records: Records) {
-  step = pages_at_a_time * records.shape.records
+  record_size = records.shape.record_size
+  piece_size = saved_piece_size / record_size * record_size
+  size = records.count * record_size
+  var buffer = List.filled(min(size, pieces_for_each_write * piece_size), u8(0))
   io.save_with(path, add => {
-    for first in 0..records.count by step {
-      for run in records.runs(first, min(first + step, records.count)) { add(run) }
+    for start in 0..size by pieces_for_each_write * piece_size {
+      edit pieces = buffer.first_items(size - start)
+      pieces.parallel_chunks(piece_size, (offset, edit piece) => {
+        records.copy_to(edit piece, (start + offset) / record_size)
+      })
+
+      add(pieces)
     }
   })
 }
