@@ -2,11 +2,11 @@
 import parallel
 import random
 import ./layout { Digit, DigitBits, Layout, RecordSize, max_digit_bits }
-import ./paged { Page, PageShape, Records }
+import ./paged { Page, PageShape, Part, Records }
 import ./plan { memory_needed }
 import ./profile { Nanoseconds, Profile, Timing }
 import ./scatter { Method, RecordCount }
-import ./waves { Cores, Sharing, Workspace }
+import ./waves { Cores, Sharing, Wave, Workspace }
 
 // Each round times everything once, and the median is kept. Repeating one measurement back to back
 // would let a busy or throttled moment spoil all of its samples.
@@ -118,7 +118,13 @@ fn counts_up_to(largest: RecordCount, record_size: RecordSize) -> List<RecordCou
 
 fn median(times: [Nanoseconds]) -> Nanoseconds { times.sorted()[times.size / 2] }
 
-type Bench { layout: Layout, source: Records, workspace: Workspace, rng: random.Rng }
+type Bench {
+  layout: Layout,
+  shape: PageShape,
+  pages: List<Page>,
+  workspace: Workspace,
+  rng: random.Rng,
+}
 
 // It has room for a wave of each fan-out, over each of these numbers of records.
 fn Bench.new(record_size: RecordSize, record_counts: [RecordCount], fan_outs: [FanOut]) -> Bench {
@@ -135,7 +141,10 @@ fn Bench.new(record_size: RecordSize, record_counts: [RecordCount], fan_outs: [F
     }
   }
 
+  page_count = shape.pages_for(record_counts[record_counts.size - 1])
+  var pages = parallel.filled_by(page_count, _ => paged.resident_buffer(shape.size()))
   var rng = random.new(0)
+  fill_randomly(edit pages, page_count * shape.size(), edit rng)
   Bench {
     layout: Layout {
       record_size,
@@ -143,7 +152,8 @@ fn Bench.new(record_size: RecordSize, record_counts: [RecordCount], fan_outs: [F
       key_bits: widest_digit(record_size),
       byte_order: :little,
     },
-    source: random_records(shape, record_counts[record_counts.size - 1], edit rng),
+    shape,
+    pages,
     workspace: Workspace.new(shape, spare_pages, staging_size),
     rng,
   }
@@ -151,54 +161,85 @@ fn Bench.new(record_size: RecordSize, record_counts: [RecordCount], fan_outs: [F
 
 // Returns the time of a pass by each of the fan-out's methods.
 fn Bench.time_passes(edit self, records: RecordCount, fan_out: FanOut) -> List<Nanoseconds> {
-  shape = @source.shape
-  size = records * shape.record_size
+  size = records * @shape.record_size
   digit = @layout.digit(0, fan_out.bits)
+  all_waves = fan_out.sharing.waves(@shape, records, digit.bits)
   repeats = if size == 0 { max_repeats } else { min(sample_size.ceil_div(size), max_repeats) }
   var totals = List.filled(fan_out.methods.size, 0s)
   for _ in 0..repeats {
-    if size <= memorable_size {
-      fresh = random_records(shape, records, edit @rng)
-      add_pass_times(edit totals, fresh, records, edit @workspace, digit, fan_out)
-    } else {
-      add_pass_times(edit totals, @source, records, edit @workspace, digit, fan_out)
+    var pages = @pages.split_off(@pages.size - @shape.pages_for(records))
+    if size <= memorable_size { fill_randomly(edit pages, size, edit @rng) }
+    source = as_if_scattered(@shape, pages, all_waves, digit.bits, edit @rng)
+    for wave in all_waves {
+      @add_wave_times(edit totals, source, wave, digit, fan_out.methods)
     }
+
+    @pages.append(source.into_pages())
   }
 
   totals.map(total => total.micros() * 1000 / repeats)
 }
 
-// Every method begins a wave by counting its records in the same way. So that's done once, and its
-// time is added to each method's total.
-fn add_pass_times(
+// Every method begins by counting the records in the same way. So that's done once, and its time
+// is added to each method's total.
+fn Bench.add_wave_times(
+  edit self,
   edit totals: [Duration],
   source: Records,
-  records: RecordCount,
-  edit workspace: Workspace,
+  wave: Wave,
   digit: Digit,
-  fan_out: FanOut,
+  methods: [Method],
 ) {
-  for wave in fan_out.sharing.waves(source.shape, records, digit.bits) {
-    var start = Clock.monotonic()
-    counted = waves.count(source, wave, digit)
-    counting = Clock.monotonic() - start
-    for index, method in fan_out.methods {
-      start = Clock.monotonic()
-      parts = workspace.scatter(counted, digit, method)
-      totals[index] += counting + (Clock.monotonic() - start)
-      for part in take parts { workspace.spare.append(part.into_pages()) }
-    }
+  var start = Clock.monotonic()
+  counted = waves.count(source, wave, digit)
+  counting = Clock.monotonic() - start
+  for index, method in methods {
+    start = Clock.monotonic()
+    parts = @workspace.scatter(counted, digit, method)
+    totals[index] += counting + (Clock.monotonic() - start)
+    for part in take parts { @workspace.spare.append(part.into_pages()) }
   }
 }
 
-fn random_records(shape: PageShape, count: RecordCount, edit rng: random.Rng) -> Records {
-  var seeds = List<Int>()
-  for _ in 0..shape.pages_for(count) { seeds.push(Int.wrap(rng.next())) }
-  pages = parallel.filled_by(seeds.size, index => {
-    var page_rng = random.new(seeds[index])
-    records = min(count - index * shape.records, shape.records)
-    page_rng.bytes(records * shape.record_size)
-  })
+// The more buckets a pass has, the shorter are the runs that it leaves to be read. To charge it for
+// that, it's timed on records that are in as many parts and buckets as it would leave them in.
+fn as_if_scattered(
+  shape: PageShape,
+  take pages: List<Page>,
+  all_waves: [Wave],
+  bits: DigitBits,
+  edit rng: random.Rng,
+) -> Records {
+  var parts = List<Part>(), ends = List<u32>()
+  for wave in all_waves {
+    for index in 0..wave.parts() {
+      count = wave.bounds[index + 1] - wave.bounds[index]
+      if ends.last() != u32(count) { ends = uneven_ends(count, bits, edit rng) }
+      parts.push(Part.new(pages.split_off(pages.size - shape.pages_for(count)), ends))
+    }
+  }
 
-  Records.of_pages(shape, count, pages)
+  Records.of_parts(shape, parts)
+}
+
+fn uneven_ends(count: Size, bits: DigitBits, edit rng: random.Rng) -> List<u32> {
+  var ends = List<u32>()
+  for bucket in 1..1 << bits {
+    ends.push(u32((bucket * count + rng.below(count + 1)) >> bits))
+  }
+
+  ends.push(u32(count))
+  ends
+}
+
+// Fills at least the first `size` bytes of these pages.
+fn fill_randomly(edit pages: [Page], size: Size, edit rng: random.Rng) {
+  seed = rng.below(1 << 32)
+  pages.parallel_each((index, edit page) => {
+    var page_rng = random.new(seed + index)
+    edit bytes = page.first_items(size)
+    words = bytes.size / 8
+    for word in 0..words { bytes.store_le64(8 * word, page_rng.next()) }
+    for edit byte in bytes[8 * words..] { byte = u8.wrap(page_rng.next()) }
+  })
 }

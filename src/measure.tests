@@ -44,3 +44,13 @@ test "a fan-out is measured on as many cores as have room" {
 test "a record may be larger than the largest key" {
   expect measure(1000, 2, program_memory + 5000, 4, _ => {}).record_counts == [0, 2]
 }
+
+test "a pass is timed on every record, in runs as short as its own" {
+  shape = PageShape.new(1, 8)
+  all_waves = Sharing { cores: 2, least_part_pages: 2 }.waves(shape, 61, 2)
+  var rng = random.new(1)
+  source = as_if_scattered(shape, List.filled(8, List.filled(8, u8(0))), all_waves, 2, edit rng)
+  runs = source.runs(0, source.count)
+  expect runs.sum(run => run.size) == 61 and runs.size >= 4 * 4
+  expect source.into_pages().size == 8
+}
