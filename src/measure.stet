@@ -214,6 +214,8 @@ fn as_if_scattered(
   for wave in all_waves {
     for index in 0..wave.parts() {
       count = wave.bounds[index + 1] - wave.bounds[index]
+
+      // Parts of one size share their ends, which are slow to draw.
       if ends.last() != u32(count) { ends = uneven_ends(count, bits, edit rng) }
       parts.push(Part.new(pages.split_off(pages.size - shape.pages_for(count)), ends))
     }

@@ -55,7 +55,14 @@ type Slot = Int where 0 <= it < page_size
 
 // A list of zeros gets its memory only when it's first written, which would then be timed as part
 // of a pass. Any other byte has it mapped now.
-pub fn resident_buffer(size: Size) -> List<u8> { List.filled(size, u8(0xff)) }
+pub fn resident_buffer(size: Size) -> List<u8> {
+  if size <= huge_page_size { return List.filled(size, u8(0xff)) }
+  var buffer = List.filled(size, u8(0))
+  buffer.parallel_chunks(4 * huge_page_size, (_, edit chunk) => chunk.fill(0xff))
+  buffer
+}
+
+const huge_page_size = 2 << 20
 
 // A stretch of records that was scattered by itself. `ends` has the place where each bucket ends.
 // The first `released` of its pages have been taken away.
