@@ -19,12 +19,34 @@ def profile_for_each_method(measured):
         yield {**measured, "timings": [timing for timing in timings if timing["method"] == method]}
 
 
-def check(count, size, key_offset, key_bits, byte_order):
-    data = random.Random(size).randbytes(count * size)
-    key_end = key_offset + (key_bits + 7) // 8
-    records = [data[at : at + size] for at in range(0, len(data), size)]
-    records.sort(key=lambda r: int.from_bytes(r[key_offset:key_end], byte_order) % (1 << key_bits))
-    expected = b"".join(records)
+def as_drawn(records, _key):
+    return records
+
+
+def in_order(records, key):
+    return sorted(records, key=key)
+
+
+def in_order_but_the_last(records, key):
+    ordered = in_order(records, key)
+    return ordered[1:] + ordered[:1]
+
+
+def mostly_one_key(records, _key):
+    """Gives all but a few records the same first half, so that one bucket spans many parts."""
+    half = len(records[0]) // 2
+    return [r if i % 1000 == 0 else bytes(half) + r[half:] for i, r in enumerate(records)]
+
+
+def check(count, size, key_offset, key_bits, byte_order, arrange=as_drawn):
+    def key(record):
+        number = record[key_offset : key_offset + (key_bits + 7) // 8]
+        return int.from_bytes(number, byte_order) % (1 << key_bits)
+
+    rng = random.Random(size)
+    records = arrange([rng.randbytes(size) for _ in range(count)], key)
+    data = b"".join(records)
+    expected = b"".join(in_order(records, key))
     Path("in").write_bytes(data)
 
     job = ["--record", size, "--key-offset", key_offset, "--key-bits", key_bits]
@@ -47,3 +69,6 @@ check(300_001, 3, 0, 17, "big")
 check(300_001, 16, 8, 64, "little")
 check(100_001, 100, 0, 80, "big")
 check(101, 65_536, 65_024, 4096, "big")
+check(100_001, 20, 1, 70, "big", in_order)
+check(100_001, 20, 1, 70, "little", in_order_but_the_last)
+check(400_001, 100, 3, 32, "little", mostly_one_key)
