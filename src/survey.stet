@@ -8,6 +8,8 @@ pub type Survey { varying: List<u64>, is_sorted: Bool, outer_keys: OuterKeys? }
 data OuterKeys { first: List<u64>, last: List<u64> }
 
 pub fn of(records: [u8], layout: Layout) -> Survey {
+  require records.size % layout.record_size == 0
+
   words = layout.words()
   if records.is_empty() {
     return Survey { varying: words.map(_ => u64(0)), is_sorted: true, outer_keys: none }
