@@ -4,7 +4,10 @@
 - **What does the file hold?** The spec doesn't say. We take records of one size, with an unsigned
   key of any number of bits at a fixed place in each.
 - **Does "fitting memory" mean that a file larger than memory has to be sorted?** We read it as a
-  limit on the plan. The sort holds the file twice, and a job that no plan fits is refused.
+  limit on the plan. The sort holds the file in memory, and a job that no plan fits is refused.
+- **Should a plan allow for less than two copies of a large file?** The sort now holds little more
+  than one, but we still count two. Counting fewer would accept more jobs, and would also change the
+  plans that saved profiles give when memory is tight.
 - **Is the memory part of the job?** We say yes. Planning by what's free at the moment would give
   one job different plans, so the default is what was free when the profile was measured.
 
@@ -28,6 +31,9 @@
 - Each time is the median of three rounds. Sizes go down from `--size` by fours to 64 KiB, and an
   empty pass gives the fixed cost. Predictions follow straight lines between those, and beyond the
   largest, each record costs what it did there.
+- In each round, the methods of one fan-out share one count of the records. Each is charged its time.
+- The number of cores is no part of a profile or a plan. A sort uses as many as fit in its plan's
+  memory, so a small file with large staging buffers may get fewer than were measured.
 - Speed "falls off" at the fan-out where it has dropped by more than a quarter from its best since
   the last fall, and never recovers. Drops with no level stretch between them are one fall.
 - Among plans with equal predicted times, each pass is the earliest in the profile that will do.

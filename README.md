@@ -8,7 +8,8 @@ compares the predicted time with the actual one.
 ## Running it
 
 Build it with `stet build -o tmp/scatter`. Then measure once for each size of record, while the
-machine is otherwise idle. That takes about 12 seconds on a server, so allow a small board minutes.
+machine is otherwise idle. That takes about 4 seconds on a server, so allow a small board a minute
+or more.
 
     tmp/scatter measure tmp/board.json --record 8
     tmp/scatter show tmp/board.json --size 1M
@@ -19,24 +20,35 @@ machine is otherwise idle. That takes about 12 seconds on a server, so allow a s
 
 The last command prints something like this:
 
-    Records: 8,388,608 x 8 B. Key: 32 bits. Memory: 140.0 MiB of 23.2 GiB.
+    Records: 8,388,608 x 8 B. Key: 32 bits. Memory: 140.0 MiB of 23.1 GiB.
 
     pass   key bits  buckets  method  predicted     actual  difference
-    1           0-7      256  direct  17.348 ms  16.967 ms         -2%
-    2          8-19    4,096  direct  24.856 ms  23.199 ms         -7%
-    3         20-31    4,096  direct  24.856 ms  23.620 ms         -5%
-    total                             67.060 ms  63.786 ms         -5%
+    1           0-8      512  direct  12.154 ms  10.344 ms        -15%
+    2          9-19    2,048  direct  15.529 ms  11.410 ms        -27%
+    3         20-31    4,096  direct  17.118 ms  15.325 ms        -10%
+    total                             44.801 ms  37.079 ms        -17%
 
 - **The file** holds records of `--record` bytes. The key is an unsigned number of `--key-bits` bits
   at byte `--key-offset`. It's little-endian unless you pass `--big-endian`, which also suits text.
-- **Memory.** A plan needs twice the file's size, 12 MiB for the program, and the scratch space of
-  its hungriest pass: 4 bytes for each bucket, plus a block for each if it's staged. `--memory`
-  defaults to what was available when the profile was measured.
+- **Memory.** A plan allows for twice the file's size, 12 MiB for the program, and the scratch space
+  of its hungriest pass: 4 bytes for each bucket, plus a block for each if it's staged. A large file
+  usually takes only a tenth more than its own size. `--memory` defaults to what was available when
+  the profile was measured.
+- **Cores.** Measuring and sorting use every core, as far as their memory allows. Set `STET_CORES`
+  to the same number for both to use fewer. Measure again if a profile is from a version that used
+  one core: it still gives the same plans, but predicts too long a time.
 - **Predictions** cover the passes, and not reading or saving the file. They're for random keys, and
-  are best up to the `--size` that was measured, which defaults to 64M. Keys with a pattern can be
-  much quicker or slower.
+  are best near the `--size` that was measured, which defaults to 64M. Keys with a pattern can be
+  much quicker or slower, and a file of a few MiB may take twice its predicted millisecond or two.
 - **The exit code** is 1 for too little memory, 2 for a bad option, input or profile, and 3 if
   something couldn't be written.
+
+## How a pass runs
+
+The records are held in pages of about 32 KiB. A pass cuts them into parts of up to 4 or 8 MiB (more
+in a huge file), and each core counts and scatters one part at a time, into pages that have already
+been read. The parts are never merged: the next pass reads the first bucket of every part, then the
+second, and so on. Measuring runs the same code. slow/load.py times it all on five large files.
 
 ## What's proved
 
@@ -47,17 +59,18 @@ The last command prints something like this:
   profile reads back exactly as it was saved, so it always gives the same plan for the same job.
 - At a size that was measured, a prediction is the measurement. Between two sizes, it lies between
   their measurements.
-- A pass allocates nothing.
+- The loops that count and move records allocate nothing. The code that gives them their parts does.
 
 ## What's only tested
 
-- That every plan gives the same stable order. Random plans are compared with a plain sort, and the
-  built program with Python's, using each method on up to four million records. By hand,
-  slow/most_records.py sorts the most records that are allowed.
+- That every plan gives the same stable order. Random plans, on random numbers of parts, are compared
+  with a plain sort, and the built program with Python's, using each method on up to four million
+  records. By hand, slow/most_records.py sorts the most records that are allowed.
+- That a pass is skipped only if it has nothing to move.
 - That a kill, a power cut or a failing disk leaves the old output or profile, or the new one.
-- That the planner counts memory as described above.
+- That the planner counts memory as described above, and how many cores fit in it.
 - Measuring, finding where speed falls off, the exact value of a prediction between or beyond the
   measured sizes, turning options into a job, and the reports.
 
 That a pass stays within its scratch space is checked as it runs. That the whole process stays
-within a plan's memory was measured by hand, on files of 1 MiB to 1 GiB.
+within a plan's memory was measured by hand, on files of 70 KiB to 512 MiB.

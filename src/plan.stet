@@ -16,8 +16,8 @@ pub data Pass { first_bit: Size, choice: Choice }
 // The passes run in this order, from the key's lowest bits to its highest.
 pub data Plan { passes: List<Pass>, cost: i128 }
 
-// A sort holds the records twice. Its passes take turns with one scratch space, so a plan fits
-// exactly when each of its passes does.
+// A sort holds the records twice at most. Its passes take turns with one scratch space, so a plan
+// fits exactly when each of its passes does. More cores run only in what this leaves unused.
 pub fn memory_needed(record_size: RecordSize, records: RecordCount, scratch_size: Size) -> Int {
   program_memory + 2 * records * record_size + scratch_size
 }
