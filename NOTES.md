@@ -31,7 +31,7 @@
 - Each time is the median of three rounds. Sizes go down from `--size` by fours to 64 KiB, and an
   empty pass gives the fixed cost. Predictions follow straight lines between those, and beyond the
   largest, each record costs what it did there.
-- In each round, the methods of one fan-out share one count of the records. Each is charged its time.
+- In each round, a fan-out's methods share one count of the records, and each is charged its time.
 - The number of cores is no part of a profile or a plan. A sort uses as many as fit in its plan's
   memory, so a small file with large staging buffers may get fewer than were measured.
 - Speed "falls off" at the fan-out where it has dropped by more than a quarter from its best since

@@ -63,9 +63,9 @@ second, and so on. Measuring runs the same code. slow/load.py times it all on fi
 
 ## What's only tested
 
-- That every plan gives the same stable order. Random plans, on random numbers of parts, are compared
-  with a plain sort, and the built program with Python's, using each method on up to four million
-  records. By hand, slow/most_records.py sorts the most records that are allowed.
+- That every plan gives the same stable order. Random plans, in random numbers of parts, are
+  compared with a plain sort, and the built program with Python's, using each method on up to four
+  million records. By hand, slow/most_records.py sorts the most records that are allowed.
 - That a pass is skipped only if it has nothing to move.
 - That a kill, a power cut or a failing disk leaves the old output or profile, or the new one.
 - That the planner counts memory as described above, and how many cores fit in it.
