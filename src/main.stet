@@ -119,7 +119,7 @@ fn plan_job(saved: Profile, input_size: Size, options: JobOptions) -> (Job, Plan
   records = records_in_input(input_size, options.record)
   job = Job { layout, records, memory: options.memory?.bytes else saved.available_memory }
   chosen = plan.choose(saved, job) else {
-    enough = "--memory {plan.enough_memory(saved, job).ceil_div(1 << 20)}M would be enough"
+    enough = "--memory {plan.enough_mebibytes(saved, job)}M would be enough"
     fail Failure.too_little_memory("no plan fits in {size_text(job.memory)}. {enough}")
   }
 

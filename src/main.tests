@@ -100,6 +100,18 @@ test "jobs that can't be planned" with scenarios {
   })
 }
 
+// Two copies of the first file and a pass of one bit come to exactly 1 MiB.
+test "the --memory that a refusal suggests is accepted" with scenarios {
+  with_tool(() => {
+    for (records, option) in [(131_071, "--memory 13M"), (131_072, "--memory 14M")] {
+      write_file("in", "1pig".repeat(records))
+      expect run_command("plan board in {by_name} --memory 1M")
+        == refusal(1, "no plan fits in 1.0 MiB. {option} would be enough")
+      expect run_command("plan board in {by_name} {option}").exit_code == 0
+    }
+  })
+}
+
 const sorted_by_name = "3cat2cow5cow1pig4pig"
 
 test "sort writes the same file whichever plan its memory allows" with scenarios {

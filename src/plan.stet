@@ -27,6 +27,14 @@ fn Choice.scratch_size(self, record_size: RecordSize) -> Size {
 }
 
 pub fn Choice.memory(self, job: Job) -> Int {
+  spec block_records = if @method is :staged(records) { Int(records) } else { 0 }
+
+  // 12 MiB, the file twice, and for each bucket a cursor of 4 bytes and any staging block.
+  claim result
+    == (12 << 20)
+      + 2 * job.records * job.layout.record_size
+      + (4 + block_records * job.layout.record_size) * (1 << @bits)
+
   record_size = job.layout.record_size
   memory_needed(record_size, job.records, @scratch_size(record_size))
 }
@@ -108,11 +116,28 @@ spec fn runs_upward(passes: [Pass], end: Int) -> Bool {
     and runs_upward(passes[..passes.size - 1], last.first_bit)
 }
 
-// Returns an amount of memory in which the job has a plan: one that takes a bit at a time.
-pub fn enough_memory(profile: Profile, job: Job) -> Int {
+// Returns a number of MiB in which the job has a plan: one that takes a bit at a time.
+pub fn enough_mebibytes(profile: Profile, job: Job) -> Int {
+  require profile.record_size == job.layout.record_size
+
+  // With that much memory or more, the same job isn't refused.
+  claim every memory: Size {
+    if memory >= result * 1024 * 1024 { choose(profile, Job { ..job, memory }) is not none }
+  }
+
   narrowest = choices_for(profile, job.records).first_where(choice => choice.bits == 1)
     else panic("every profile has a pass of one bit")
-  narrowest.memory(job)
+  spec bit_by_bit = one_bit_at_a_time(narrowest, job.layout.key_bits)
+  prove bit_by_bit.sum(choice => choice.bits) == job.layout.key_bits
+  narrowest.memory(job).ceil_div(1 << 20)
+}
+
+spec fn one_bit_at_a_time(narrowest: Choice, bits: Int) -> [Choice] {
+  require narrowest.bits == 1, bits >= 0
+  claim result.size == bits and result.sum(choice => choice.bits) == bits
+  claim every choice in result { choice == narrowest }
+
+  if bits == 0 { [] } else { one_bit_at_a_time(narrowest, bits - 1) + [narrowest] }
 }
 
 // The cheapest way to cover some number of bits: its total cost, and the pass to start with.
