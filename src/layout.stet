@@ -1,4 +1,5 @@
 // Where the key is in a record, and how to read a few of its bits at a time.
+part proofs/layout
 
 pub const max_record_size = 65_536
 pub const max_digit_bits = 16
@@ -26,6 +27,37 @@ pub fn key_fits(record_size: RecordSize, key_offset: KeyOffset, key_bits: KeyBit
   8 * key_offset + key_bits <= 8 * record_size
 }
 
+// A record's key, as one number. The claims about order all come down to this definition.
+pub spec fn Layout.key(self, record: [u8]) -> Int { @key_part(record, 0, @key_bits) }
+
+// The number that some of the key's bits make.
+pub spec fn Layout.key_part(self, record: [u8], first_bit: Int, bits: Int) -> Int {
+  bits_of(@key_bytes(record), @byte_order, first_bit, bits)
+}
+
+spec fn Layout.key_bytes(self, record: [u8]) -> [u8] {
+  record.slice(@key_offset, @key_offset + (@key_bits + 7) / 8) else []
+}
+
+spec fn bits_of(number: [u8], byte_order: ByteOrder, first_bit: Int, bits: Int) -> Int {
+  decreases bits
+  claim result >= 0
+
+  if bits <= 0 { return 0 }
+  lowest = bit_of(number, byte_order, first_bit)
+  Int(lowest) + 2 * bits_of(number, byte_order, first_bit + 1, bits - 1)
+}
+
+spec fn bit_of(number: [u8], byte_order: ByteOrder, bit: Int) -> Bool {
+  opaque
+  has_bit(byte_of(number, byte_order, bit / 8), bit % 8)
+}
+
+// Byte 0 is the least significant.
+spec fn byte_of(number: [u8], byte_order: ByteOrder, index: Int) -> u8 {
+  number.get(if byte_order is :little { index } else { number.size - 1 - index }) else 0
+}
+
 // The bits of the key that one pass sorts by. They're always within a window of four bytes, or of
 // the whole record if that's shorter, so one load and one shift will fetch them.
 pub data Digit { window_offset: KeyOffset, shift: Shift, bits: DigitBits, byte_order: ByteOrder }
@@ -35,6 +67,11 @@ type Shift = Int where 0 <= it < 32
 // Bits are numbered from the key's least significant, which is 0.
 pub fn Layout.digit(self, first_bit: Size, bits: DigitBits) -> Digit {
   require first_bit + bits <= @key_bits
+
+  // In every record, the digit is just those bits of the key.
+  claim every record: List<u8> {
+    if record.size == @record_size { result.value(record) == @key_part(record, first_bit, bits) }
+  }
 
   window_size = min(@record_size, 4)
   (window_offset, bytes_below) = match @byte_order {
@@ -50,11 +87,43 @@ pub fn Layout.digit(self, first_bit: Size, bits: DigitBits) -> Digit {
     }
   }
 
-  Digit { window_offset, shift: 8 * bytes_below + first_bit % 8, bits, byte_order: @byte_order }
+  shift = 8 * bytes_below + first_bit % 8
+  digit = Digit { window_offset, shift, bits, byte_order: @byte_order }
+  prove every record: List<u8> {
+    if record.size == @record_size { digit.value(record) == @key_part(record, first_bit, bits) }
+  } by {
+    (window, key) = (digit.window(record), @key_bytes(record))
+    prove every bit in shift..shift + bits {
+      bit_of(window, @byte_order, bit) == bit_of(key, @byte_order, bit - shift + first_bit)
+    } by {
+      prove byte_of(window, @byte_order, bit / 8)
+        == byte_of(key, @byte_order, (bit - shift + first_bit) / 8)
+    }
+
+    same_bits_elsewhere(window, shift, key, first_bit, @byte_order, bits)
+  }
+
+  digit
+}
+
+pub spec fn Digit.value(self, record: [u8]) -> Int {
+  opaque
+
+  claim 0 <= result < 1 << @bits
+
+  proof bits_are_bounded(@window(record), @byte_order, @shift, @bits)
+
+  bits_of(@window(record), @byte_order, @shift, @bits)
+}
+
+spec fn Digit.window(self, record: [u8]) -> [u8] {
+  if record.size < 4 { record } else { record.slice(@window_offset, @window_offset + 4) else [] }
 }
 
 // Returns the digit's value in this record.
 pub inline fn Digit.bucket_of(self, record: [u8]) -> Int {
+  claim result == @value(record)
+
   window = if record.size < 4 {
     short_window(record, @byte_order)
   } else if @byte_order is :little {
@@ -63,11 +132,13 @@ pub inline fn Digit.bucket_of(self, record: [u8]) -> Int {
     record.load_be32(@window_offset)
   }
 
+  proof shift_and_mask(window, @window(record), @byte_order, @shift, @bits)
   Int(window >> @shift) & ((1 << @bits) - 1)
 }
 
 inline fn short_window(record: [u8], byte_order: ByteOrder) -> u32 {
   require record.size < 4
+  claim is_loaded(result, record, byte_order, 8)
 
   var window = u32(0)
   for i in 0..record.size {

@@ -1,0 +1,85 @@
+// Why a load, a shift and a mask give the bits of a key.
+part of layout
+
+proof fn same_bits_make_same_number(
+  value: u64,
+  number: [u8],
+  byte_order: ByteOrder,
+  first_bit: Int,
+  bits: Int,
+) {
+  require 0 <= bits <= 64
+  require every k in 0..64 {
+    has_bit(value, k) == (k < bits and bit_of(number, byte_order, first_bit + k))
+  }
+
+  decreases bits
+  claim value == bits_of(number, byte_order, first_bit, bits)
+
+  if bits > 0 {
+    prove every k in 0..64 { has_bit(value >> 1, k) == has_bit(value, k + 1) }
+    same_bits_make_same_number(value >> 1, number, byte_order, first_bit + 1, bits - 1)
+    prove value == Int(has_bit(value, 0)) + 2 * (value >> 1)
+  } else {
+    prove value == 0 or has_bit(value, value.trailing_zeros())
+  }
+}
+
+proof fn same_bits_elsewhere(
+  a: [u8],
+  a_bit: Int,
+  b: [u8],
+  b_bit: Int,
+  order: ByteOrder,
+  bits: Int,
+) {
+  require every bit in a_bit..a_bit + bits {
+    bit_of(a, order, bit) == bit_of(b, order, bit - a_bit + b_bit)
+  }
+
+  decreases bits
+  claim bits_of(a, order, a_bit, bits) == bits_of(b, order, b_bit, bits)
+
+  if bits > 0 {
+    same_bits_elsewhere(a, a_bit + 1, b, b_bit + 1, order, bits - 1)
+  }
+}
+
+// Whether `loaded` has the lowest `size` bytes of `number`.
+spec fn is_loaded(loaded: u64, number: [u8], byte_order: ByteOrder, size: Int) -> Bool {
+  every k in 0..8 {
+    if k < size { u8.wrap(loaded >> (8 * k)) == byte_of(number, byte_order, k) }
+  }
+}
+
+proof fn shift_and_mask(loaded: u64, number: [u8], byte_order: ByteOrder, shift: Int, bits: Int) {
+  require shift >= 0, bits >= 1, shift + bits <= 64
+  require is_loaded(loaded, number, byte_order, (shift + bits + 7) / 8)
+
+  spec value = (loaded >> shift) & (u64.max_value() >> (64 - bits))
+  claim value == bits_of(number, byte_order, shift, bits)
+
+  prove every k in 0..64 {
+    has_bit(value, k) == (k < bits and bit_of(number, byte_order, shift + k))
+  } by {
+    prove has_bit(value, k) == (k < bits and has_bit(loaded, shift + k)) by bits
+    if k < bits { bit_is_in_its_byte(loaded, shift + k) }
+  }
+
+  same_bits_make_same_number(value, number, byte_order, shift, bits)
+}
+
+proof fn bit_is_in_its_byte(value: u64, bit: Int) {
+  require 0 <= bit < 64
+  claim has_bit(value, bit) == has_bit(u8.wrap(value >> (8 * (bit / 8))), bit % 8)
+}
+
+proof fn bits_are_bounded(number: [u8], byte_order: ByteOrder, first_bit: Int, bits: Int) {
+  require 0 <= bits <= max_digit_bits
+  decreases bits
+  claim bits_of(number, byte_order, first_bit, bits) < 1 << bits
+
+  if bits > 0 {
+    bits_are_bounded(number, byte_order, first_bit + 1, bits - 1)
+  }
+}
