@@ -83,3 +83,23 @@ proof fn bits_are_bounded(number: [u8], byte_order: ByteOrder, first_bit: Int, b
     bits_are_bounded(number, byte_order, first_bit + 1, bits - 1)
   }
 }
+
+// Two keys compare as their higher bits do, or as their lower bits do if that's a tie.
+pub proof fn Layout.higher_bits_decide(
+  self,
+  a: [u8],
+  b: [u8],
+  first_bit: Int,
+  lower: Int,
+  higher: Int,
+) {
+  require lower >= 0, higher >= 0
+  decreases lower
+
+  spec all = @key_part(a, first_bit, lower + higher) - @key_part(b, first_bit, lower + higher)
+  spec low = @key_part(a, first_bit, lower) - @key_part(b, first_bit, lower)
+  spec high = @key_part(a, first_bit + lower, higher) - @key_part(b, first_bit + lower, higher)
+  claim if high < 0 { all < 0 } else if high > 0 { all > 0 } else { all == low }
+
+  if lower > 0 { @higher_bits_decide(a, b, first_bit + 1, lower - 1, higher) }
+}

@@ -1,0 +1,82 @@
+// What the stable order is, and why passes that run upward give it. It's all for claims to use.
+part proofs/order
+
+import ./layout { Digit, Layout }
+
+pub type Record = List<u8>
+
+// Whether `output` has all of the records of `input` and no others, in order of their keys, and in
+// their original order where the keys are equal.
+pub spec fn is_stable_sort(layout: Layout, output: [Record], input: [Record]) -> Bool {
+  is_in_order(layout, output, layout.key_bits) and has_same_ties(layout, output, input)
+}
+
+// Whether they're in order by this many of the lowest bits of their keys.
+pub spec fn is_in_order(layout: Layout, records: [Record], bits: Int) -> Bool {
+  every j in 0..records.size {
+    every i in 0..j {
+      layout.key_part(records[i], 0, bits) <= layout.key_part(records[j], 0, bits)
+    }
+  }
+}
+
+pub spec fn has_same_ties(layout: Layout, a: [Record], b: [Record]) -> Bool {
+  every key: AnyKey {
+    with_key(layout, a, key.value) == with_key(layout, b, key.value)
+  }
+}
+
+// An `every` over a plain Int would leave out keys of more than 63 bits.
+spec data AnyKey { value: Int }
+
+spec fn with_key(layout: Layout, records: [Record], key: Int) -> [Record] {
+  records.filter(record => layout.key(record) == key)
+}
+
+// There's only one such order, so all plans that give it give the same file.
+pub proof fn stable_order_is_unique(layout: Layout, a: [Record], b: [Record], input: [Record]) {
+  require is_stable_sort(layout, a, input), is_stable_sort(layout, b, input)
+  claim a == b
+
+  ties_settle_the_order(layout, a, b)
+}
+
+// What a pass has to make of these records: all of its buckets, one after another.
+pub spec fn scattered(records: [Record], digit: Digit) -> [Record] {
+  claim result.size == records.size
+
+  proof first_buckets_count(records, digit, 1 << digit.bits)
+
+  first_buckets(records, digit, 1 << digit.bits)
+}
+
+pub spec fn first_buckets(records: [Record], digit: Digit, buckets: Int) -> [Record] {
+  if buckets <= 0 { return [] }
+  first_buckets(records, digit, buckets - 1) + in_bucket(records, digit, buckets - 1)
+}
+
+pub spec fn in_bucket(records: [Record], digit: Digit, bucket: Int) -> [Record] {
+  records.filter(record => digit.value(record) == bucket)
+}
+
+// Whether the digit is the key's bits from `first_bit` up, in each of these records.
+pub spec fn reads_key(digit: Digit, layout: Layout, first_bit: Int, records: [Record]) -> Bool {
+  0 <= first_bit <= layout.key_bits - digit.bits and every record in records {
+    digit.value(record) == layout.key_part(record, first_bit, digit.bits)
+  }
+}
+
+// Records that are in order by the bits below a digit come out of its pass in order by the digit
+// too, and those with equal keys are as they were.
+pub proof fn pass_extends_order(layout: Layout, records: [Record], digit: Digit, first_bit: Int) {
+  require reads_key(digit, layout, first_bit, records), is_in_order(layout, records, first_bit)
+  claim is_in_order(layout, scattered(records, digit), first_bit + digit.bits)
+  claim has_same_ties(layout, scattered(records, digit), records)
+
+  first_buckets_are_in_order(layout, records, digit, first_bit, 1 << digit.bits)
+  prove every key: AnyKey {
+    with_key(layout, scattered(records, digit), key.value) == with_key(layout, records, key.value)
+  } by {
+    pass_keeps_tie(layout, records, digit, first_bit, key.value)
+  }
+}
