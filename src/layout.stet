@@ -92,15 +92,14 @@ pub fn Layout.digit(self, first_bit: Size, bits: DigitBits) -> Digit {
   prove every record: List<u8> {
     if record.size == @record_size { digit.value(record) == @key_part(record, first_bit, bits) }
   } by {
-    (window, key) = (digit.window(record), @key_bytes(record))
-    prove every bit in shift..shift + bits {
-      bit_of(window, @byte_order, bit) == bit_of(key, @byte_order, bit - shift + first_bit)
-    } by {
-      prove byte_of(window, @byte_order, bit / 8)
-        == byte_of(key, @byte_order, (bit - shift + first_bit) / 8)
-    }
-
-    same_bits_elsewhere(window, shift, key, first_bit, @byte_order, bits)
+    same_bytes_elsewhere(
+      digit.window(record),
+      shift,
+      @key_bytes(record),
+      first_bit,
+      @byte_order,
+      bits,
+    )
   }
 
   digit
@@ -150,28 +149,85 @@ inline fn short_window(record: [u8], byte_order: ByteOrder) -> u32 {
 }
 
 // Up to 64 bits of the key, to compare keys by. It's the masked number in `size` bytes of a record.
-pub data Word { offset: KeyOffset, size: WordSize, mask: u64, byte_order: ByteOrder }
+pub data Word {
+  offset: KeyOffset,
+  size: WordSize,
+  bits: WordBits,
+  mask: u64,
+  byte_order: ByteOrder,
+} where size == (bits + 7) / 8, mask == u64.max_value() >> (64 - bits)
 
 type WordSize = Int where 1 <= it <= 8
+type WordBits = Int where 1 <= it <= 64
 
-// The first has bits 0 to 63 of the key, the second has bits 64 to 127, and so on.
-pub fn Layout.words(self) -> List<Word> {
-  key_size = @key_bits.ceil_div(8)
-  List.filled_by(@key_bits.ceil_div(64), index => {
-    bits = min(@key_bits - 64 * index, 64)
-    size = bits.ceil_div(8)
-    start = if @byte_order is :little { 8 * index } else { key_size - 8 * index - size }
-    mask = u64.max_value() >> (64 - bits)
-    Word { offset: @key_offset + start, size, mask, byte_order: @byte_order }
-  })
+// Word 0 has bits 0 to 63 of the key, word 1 has bits 64 to 127, and so on.
+pub spec fn Layout.key_word(self, record: [u8], index: Int) -> u64 {
+  opaque
+
+  claim result == @key_part(record, 64 * index, min(@key_bits - 64 * index, 64))
+
+  bits = min(@key_bits - 64 * index, 64)
+  proof if bits >= 0 {
+    bits_are_bounded(@key_bytes(record), @byte_order, 64 * index, bits)
+  }
+
+  u64(@key_part(record, 64 * index, bits))
 }
+
+pub spec fn Layout.word_count(self) -> Int { (@key_bits + 63) / 64 }
+
+// Whether this word reads the key's word at `index`.
+pub spec fn Layout.is_word(self, word: Word, index: Int) -> Bool {
+  word.offset + word.size <= @record_size and every record: List<u8> {
+    if record.size == @record_size { word.value(record) == @key_word(record, index) }
+  }
+}
+
+pub fn Layout.words(self) -> List<Word> {
+  claim result.size == @word_count()
+  claim every index, word in result { @is_word(word, index) }
+
+  List.filled_by(@key_bits.ceil_div(64), index => @word(index))
+}
+
+fn Layout.word(self, index: Size) -> Word {
+  require 64 * index < @key_bits
+  claim @is_word(result, index)
+
+  bits = min(@key_bits - 64 * index, 64)
+  size = bits.ceil_div(8)
+  start = if @byte_order is :little { 8 * index } else { @key_bits.ceil_div(8) - 8 * index - size }
+  mask = u64.max_value() >> (64 - bits)
+  word = Word { offset: @key_offset + start, size, bits, mask, byte_order: @byte_order }
+  prove every record: List<u8> {
+    if record.size == @record_size { word.value(record) == @key_word(record, index) }
+  } by {
+    same_bytes_elsewhere(word.bytes(record), 0, @key_bytes(record), 64 * index, @byte_order, bits)
+  }
+
+  word
+}
+
+pub spec fn Word.value(self, record: [u8]) -> Int { bits_of(@bytes(record), @byte_order, 0, @bits) }
+
+spec fn Word.bytes(self, record: [u8]) -> [u8] { record.slice(@offset, @offset + @size) else [] }
 
 // Returns the word's value in the record that starts at byte `start`.
 pub inline fn Word.value_in(self, records: [u8], start: Size) -> u64 {
+  claim every end in start + @offset + @size..=records.size {
+    result == @value(records[start..end])
+  }
+
   at = start + @offset
 
   // One load is quickest, even if it takes in bytes that follow the word.
   bytes = records.le64(at) else records[at..].load_le64_padded()
   number = if @byte_order is :little { bytes } else { bytes.swap_bytes() >> (64 - 8 * @size) }
+  proof if at + @size <= records.size {
+    prove is_loaded(bytes, records[at..at + @size], :little, @size)
+    swap_changes_order(bytes, records[at..at + @size])
+    shift_and_mask(number, records[at..at + @size], @byte_order, 0, @bits)
+  }
+
   number & @mask
 }

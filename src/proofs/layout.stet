@@ -25,7 +25,7 @@ proof fn same_bits_make_same_number(
   }
 }
 
-proof fn same_bits_elsewhere(
+proof fn same_bytes_elsewhere(
   a: [u8],
   a_bit: Int,
   b: [u8],
@@ -33,15 +33,16 @@ proof fn same_bits_elsewhere(
   order: ByteOrder,
   bits: Int,
 ) {
-  require every bit in a_bit..a_bit + bits {
-    bit_of(a, order, bit) == bit_of(b, order, bit - a_bit + b_bit)
+  require a_bit >= 0, b_bit >= 0, a_bit % 8 == b_bit % 8
+  require every index in a_bit / 8..(a_bit + bits + 7) / 8 {
+    byte_of(a, order, index) == byte_of(b, order, index - a_bit / 8 + b_bit / 8)
   }
 
   decreases bits
   claim bits_of(a, order, a_bit, bits) == bits_of(b, order, b_bit, bits)
 
   if bits > 0 {
-    same_bits_elsewhere(a, a_bit + 1, b, b_bit + 1, order, bits - 1)
+    same_bytes_elsewhere(a, a_bit + 1, b, b_bit + 1, order, bits - 1)
   }
 }
 
@@ -49,6 +50,13 @@ proof fn same_bits_elsewhere(
 spec fn is_loaded(loaded: u64, number: [u8], byte_order: ByteOrder, size: Int) -> Bool {
   every k in 0..8 {
     if k < size { u8.wrap(loaded >> (8 * k)) == byte_of(number, byte_order, k) }
+  }
+}
+
+proof fn swap_changes_order(loaded: u64, number: [u8]) {
+  require 1 <= number.size <= 8, is_loaded(loaded, number, :little, number.size)
+  claim is_loaded(loaded.swap_bytes() >> (64 - 8 * number.size), number, :big, number.size) by {
+    cases number.size
   }
 }
 
@@ -75,7 +83,7 @@ proof fn bit_is_in_its_byte(value: u64, bit: Int) {
 }
 
 proof fn bits_are_bounded(number: [u8], byte_order: ByteOrder, first_bit: Int, bits: Int) {
-  require 0 <= bits <= max_digit_bits
+  require 0 <= bits <= 64
   decreases bits
   claim bits_of(number, byte_order, first_bit, bits) < 1 << bits
 
