@@ -208,7 +208,13 @@ fn Layout.word(self, index: Size) -> Word {
   word
 }
 
-pub spec fn Word.value(self, record: [u8]) -> Int { bits_of(@bytes(record), @byte_order, 0, @bits) }
+pub spec fn Word.value(self, record: [u8]) -> Int {
+  claim 0 <= result <= @mask and u64(result) | @mask == @mask
+
+  proof bits_are_bounded(@bytes(record), @byte_order, 0, @bits)
+
+  bits_of(@bytes(record), @byte_order, 0, @bits)
+}
 
 spec fn Word.bytes(self, record: [u8]) -> [u8] { record.slice(@offset, @offset + @size) else [] }
 

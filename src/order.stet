@@ -1,9 +1,28 @@
 // What the stable order is, and why passes that run upward give it. It's all for claims to use.
 part proofs/order
 
-import ./layout { Digit, Layout }
+import ./layout { Digit, Layout, RecordSize }
 
 pub type Record = List<u8>
+
+// The whole records that are in these bytes.
+pub spec fn split(bytes: [u8], size: RecordSize) -> [Record] {
+  opaque
+
+  claim result.size == bytes.size / size
+  claim every index, record in result { record == record_at(bytes, size, index) }
+
+  List.filled_by(bytes.size / size, index => record_at(bytes, size, index))
+}
+
+// A record that's out of range counts as zeros, so that claims needn't rule that out.
+pub spec fn record_at(bytes: [u8], size: RecordSize, index: Int) -> Record {
+  opaque
+
+  claim result.size == size
+
+  bytes.slice(index * size, index * size + size) else repeated_byte(0, size)
+}
 
 // Whether `output` has all of the records of `input` and no others, in order of their keys, and in
 // their original order where the keys are equal.

@@ -111,3 +111,37 @@ pub proof fn Layout.higher_bits_decide(
 
   if lower > 0 { @higher_bits_decide(a, b, first_bit + 1, lower - 1, higher) }
 }
+
+pub proof fn Layout.bit_is_in_its_word(self, record: [u8], bit: Int) {
+  require 0 <= bit < @key_bits
+  claim @key_part(record, bit, 1) == Int(has_bit(@key_word(record, bit / 64), bit % 64))
+
+  first_bit = 64 * (bit / 64)
+  word = @key_word(record, bit / 64)
+  bit_of_bits(
+    word,
+    @key_bytes(record),
+    @byte_order,
+    first_bit,
+    min(@key_bits - first_bit, 64),
+    bit % 64,
+  )
+}
+
+proof fn bit_of_bits(
+  value: u64,
+  number: [u8],
+  order: ByteOrder,
+  first_bit: Int,
+  bits: Int,
+  k: Int,
+) {
+  require 0 <= k < bits <= 64, value == bits_of(number, order, first_bit, bits)
+  decreases k
+  claim has_bit(value, k) == bit_of(number, order, first_bit + k)
+
+  if k > 0 {
+    bit_of_bits(value >> 1, number, order, first_bit + 1, bits - 1, k - 1)
+    prove has_bit(value, k) == has_bit(value >> 1, k - 1)
+  }
+}
