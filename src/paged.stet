@@ -1,5 +1,7 @@
 // Holds records in pages of one size. A pass writes to the pages that it has finished reading, so a
 // sort holds little more than one copy of its file.
+part proofs/paged
+
 import ./layout { RecordSize }
 
 pub type Page = List<u8>
@@ -11,13 +13,14 @@ pub const largest_block_size = 1024
 
 // A page holds `records`. The last two fields are for dividing by that.
 pub data PageShape { record_size: RecordSize, records: PageRecords, shift: Shift, reciprocal: u64 }
+  where records.is_power_of_two() or not record_size.is_power_of_two(),
+    shift == records.trailing_zeros(),
+    reciprocal == u64.max_value() / u64(records)
 
 type PageRecords = Int where 1 <= it <= page_size
 type Shift = Int where 0 <= it < 16
 
 pub fn PageShape.new(record_size: RecordSize, records: PageRecords) -> PageShape {
-  require records.is_power_of_two() or not record_size.is_power_of_two()
-
   PageShape {
     record_size,
     records,
@@ -46,7 +49,11 @@ pub fn PageShape.most_block_records(self) -> Size { 1 << @shift }
 // Returns the page that has the record in this place, and the record's slot there. It doesn't
 // divide, since a pass asks for every record.
 pub inline fn PageShape.locate(self, place: u32) -> (Size, Slot) {
+  claim result.0 == Int(place) / @records and result.1 == Int(place) % @records
+  claim never panics
+
   if @record_size.is_power_of_two() { return (place >> @shift, Int(place) & ((1 << @shift) - 1)) }
+  proof reciprocal_divides(place, @records)
   page = u32((u64(place) + 1).mul_high(@reciprocal))
   (page, Int(place) - Int(page) * @records)
 }

@@ -18,28 +18,74 @@ const usual_most_parts = 1024
 
 // The positions at which a wave's parts start, and then the one where the last of them ends.
 pub data Wave { bounds: List<Size> }
+  where bounds.size >= 2, every i in 1..bounds.size { bounds[i - 1] <= bounds[i] }
 
 pub fn Wave.parts(self) -> Size { @bounds.size - 1 }
 pub fn Wave.end(self) -> Size { @bounds[@parts()] }
-pub fn Wave.records(self) -> Size { @end() - @bounds[0] }
+pub fn Wave.records(self) -> Int { @end() - @bounds[0] }
 
 // The parts are whole pages, and all but the last have the same size. No records make one part.
 pub fn Sharing.waves(self, shape: PageShape, records: Size, bits: DigitBits) -> List<Wave> {
+  // Each record is in exactly one wave, and they're taken in order.
+  claim result.size > 0 and result[0].bounds[0] == 0 and result[result.size - 1].end() == records
+  claim every i in 1..result.size { result[i].bounds[0] == result[i - 1].end() }
+  claim every wave in result { wave.end() <= records and wave.starts_on_pages(shape) }
+
+  // Room for the first wave is room for any of them.
+  claim every wave in result {
+    wave.parts() <= result[0].parts() <= @cores and wave.records() <= result[0].records()
+  }
+
   if records == 0 { return [Wave { bounds: [0, 0] }] }
 
-  pages = shape.pages_for(records)
-  suited = ((1 << bits) / buckets_for_each_page).clamp(@least_part_pages, 2 * @least_part_pages)
-  wave_count = pages.ceil_div(@cores * max(suited, pages / usual_most_parts))
-  part_records = pages.ceil_div(@cores * wave_count) * shape.records
-  var waves = List<Wave>()
-  for first in 0..records by @cores * part_records {
-    parts = min((records - first).ceil_div(part_records), @cores)
-    waves.push(Wave {
-      bounds: List.filled_by(parts + 1, i => min(first + i * part_records, records)),
-    })
+  part_pages = @part_pages(shape.pages_for(records), bits)
+  var waves = List<Wave>(), first: Size = 0
+  while first < records {
+    invariant first == if waves.size == 0 { 0 } else { waves[waves.size - 1].end() }
+    invariant first <= records and (first == records or first % shape.records == 0)
+    invariant waves.size == 0 or waves[0].bounds[0] == 0
+    invariant every i in 1..waves.size { waves[i].bounds[0] == waves[i - 1].end() }
+    invariant every wave in waves { wave.end() <= records and wave.starts_on_pages(shape) }
+    invariant waves.size == 0
+      or first == records
+      or (waves[0].parts() == @cores
+        and waves[0].records() == @cores * (part_pages * shape.records))
+    invariant every wave in waves {
+      wave.parts() <= waves[0].parts() <= @cores and wave.records() <= waves[0].records()
+    }
+
+    wave = @wave_from(shape, first, records, part_pages)
+    first = wave.end()
+    waves.push(wave)
   }
 
   waves
+}
+
+pub spec fn Wave.starts_on_pages(self, shape: PageShape) -> Bool {
+  every i in 0..@bounds.size - 1 { @bounds[i] % shape.records == 0 }
+}
+
+fn Sharing.part_pages(self, pages: Size, bits: DigitBits) -> Size {
+  suited = ((1 << bits) / buckets_for_each_page).clamp(@least_part_pages, 2 * @least_part_pages)
+  wave_count = pages.ceil_div(@cores * max(suited, pages / usual_most_parts))
+  pages.ceil_div(@cores * wave_count)
+}
+
+fn Sharing.wave_from(self, shape: PageShape, first: Size, records: Size, part_pages: Size) -> Wave {
+  require first < records, part_pages > 0, first % shape.records == 0
+  spec full_size = @cores * (part_pages * shape.records)
+  claim result.bounds[0] == first and result.end() == min(first + full_size, records)
+  claim result.parts() <= @cores and result.starts_on_pages(shape)
+  claim result.end() == records or (result.parts() == @cores and result.end() % shape.records == 0)
+
+  part_records = part_pages * shape.records
+  parts = min((records - first).ceil_div(part_records), @cores)
+  prove every i in 0..=parts { (first + i * part_records) % shape.records == 0 } by {
+    index_splits(first / shape.records + i * part_pages, 0, shape.records)
+  }
+
+  Wave { bounds: List.filled_by(parts + 1, i => min(first + i * part_records, records)) }
 }
 
 // The memory that a core may take besides its staging: its stack and its allocator's slack, and a
