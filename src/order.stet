@@ -15,6 +15,10 @@ pub spec fn split(bytes: [u8], size: RecordSize) -> [Record] {
   List.filled_by(bytes.size / size, index => record_at(bytes, size, index))
 }
 
+pub spec fn split_runs(runs: [[u8]], size: RecordSize) -> [Record] {
+  runs.flat_map(run => split(run, size))
+}
+
 // A record that's out of range counts as zeros, so that claims needn't rule that out.
 pub spec fn record_at(bytes: [u8], size: RecordSize, index: Int) -> Record {
   opaque
@@ -67,6 +71,10 @@ pub spec fn scattered(records: [Record], digit: Digit) -> [Record] {
   proof first_buckets_count(records, digit, 1 << digit.bits)
 
   first_buckets(records, digit, 1 << digit.bits)
+}
+
+pub spec fn bucket_start(records: [Record], digit: Digit, bucket: Int) -> Int {
+  first_buckets(records, digit, bucket).size
 }
 
 pub spec fn first_buckets(records: [Record], digit: Digit, buckets: Int) -> [Record] {

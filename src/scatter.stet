@@ -1,7 +1,10 @@
 // One core's share of a pass: count the records in each bucket, and then move each one to its
 // bucket's next free place. They're read from runs, in order, and written to pages.
+part proofs/scatter
+
 import json { Json }
 import ./layout { Digit, DigitBits, RecordSize }
+import ./order { Record, bucket_start, in_bucket, split, split_runs }
 import ./paged { Page, PageShape }
 
 // A cursor is a u32, which keeps twice as many buckets in the cache as an Int would.
@@ -47,15 +50,38 @@ pub simd fn find_starts(
   digit: Digit,
 ) {
   require cursors.size == 1 << digit.bits
+  spec records = split_runs(source, record_size)
+  claim every bucket, cursor in cursors { cursor == bucket_start(records, digit, bucket) }
   claim never allocates
 
-  cursors.fill(0)
-  with_constant_size(record_size, size => {
-    for_each_record(source, size, record => { cursors[digit.bucket_of(record)] += 1 })
-  })
+  with_constant_size(record_size, size => count_buckets(source, edit cursors, size, digit))
 
+  spec all = split_runs(source, record_size)
   var start = u32(0)
-  for edit cursor in cursors { start += replace(edit cursor, start) }
+  for bucket in 0..cursors.size {
+    invariant start == bucket_start(all, digit, bucket)
+    invariant every b in 0..bucket { cursors[b] == bucket_start(all, digit, b) }
+    invariant every b in bucket..cursors.size { cursors[b] == in_bucket(all, digit, b).size }
+
+    start += replace(edit cursors[bucket], start)
+  }
+}
+
+inline fn count_buckets(source: [[u8]], edit counts: [u32], record_size: RecordSize, digit: Digit) {
+  claim every bucket, count in counts {
+    count == in_bucket(split_runs(source, record_size), digit, bucket).size
+  }
+
+  spec records = split_runs(source, record_size)
+  counts.fill(0)
+  for_each_record(source, record_size, (done, record) => {
+    invariant 0 <= done <= records.size
+    invariant every bucket, count in counts {
+      count == in_bucket(records[..done], digit, bucket).size
+    }
+
+    counts[digit.bucket_of(record)] += 1
+  })
 }
 
 // Copies the records to `target` in order of their digit. Those with equal digits keep their order.
@@ -113,7 +139,7 @@ inline fn scatter_directly(
   shape: PageShape,
   digit: Digit,
 ) {
-  for_each_record(source, shape.record_size, record => {
+  for_each_record(source, shape.record_size, (_, record) => {
     place = advance(edit cursors, digit.bucket_of(record))
     write_and_prefetch(edit target, shape, place, record)
   })
@@ -136,7 +162,7 @@ inline fn stage(
   record_size = shape.record_size
   last_slot = block_records - 1
   block_bytes = block_records * record_size
-  for_each_record(source, record_size, record => {
+  for_each_record(source, record_size, (_, record) => {
     bucket = digit.bucket_of(record)
     place = advance(edit cursors, bucket)
     slot = place & last_slot
@@ -224,13 +250,24 @@ inline fn advance(edit cursors: [u32], bucket: Int) -> Int {
   place
 }
 
-inline fn for_each_record(runs: [[u8]], record_size: RecordSize, visit: fn([u8])) {
-  for run in runs {
+// `visit` also gets the number of records that came before, for its invariants to use.
+inline fn for_each_record(runs: [[u8]], record_size: RecordSize, visit: fn(Int, [u8])) {
+  var done = 0
+  for index, run in runs {
+    invariant done == split_runs(runs[..index], record_size).size
+
+    spec first = done
     var at = 0
     while at <= run.size - record_size {
+      invariant first <= done and at == (done - first) * record_size and at <= run.size
+
       for line in 0..min(record_size, 256) by cache_line { run.prefetch(at + read_ahead + line) }
-      visit(run[at..at + record_size])
+      proof record_of_run(runs, record_size, index, done - first)
+      visit(done, run[at..at + record_size])
       at += record_size
+      done += 1
     }
+
+    prove done - first == split(run, record_size).size
   }
 }
