@@ -3,6 +3,7 @@
 part proofs/paged
 
 import ./layout { RecordSize }
+import ./order { Record, record_at }
 
 pub type Page = List<u8>
 
@@ -59,6 +60,14 @@ pub inline fn PageShape.locate(self, place: u32) -> (Size, Slot) {
 }
 
 type Slot = Int where 0 <= it < page_size
+
+pub spec fn PageShape.record_in(self, pages: [Page], place: Int) -> Record {
+  opaque
+
+  claim result.size == @record_size
+
+  record_at(pages.get(place / @records) else [], @record_size, place % @records)
+}
 
 // A list of zeros gets its memory only when it's first written, which would then be timed as part
 // of a pass. Any other byte has it mapped now.

@@ -4,7 +4,7 @@ part proofs/scatter
 
 import json { Json }
 import ./layout { Digit, DigitBits, RecordSize }
-import ./order { Record, bucket_start, in_bucket, split, split_runs }
+import ./order { Record, bucket_start, in_bucket, record_at, split, split_runs }
 import ./paged { Page, PageShape }
 
 // A cursor is a u32, which keeps twice as many buckets in the cache as an Int would.
@@ -205,17 +205,61 @@ fn drain(
 // A processor's own prefetcher follows only a few dozen streams. Asking for the place that this
 // bucket will write next made a pass with hundreds of buckets about twice as fast.
 inline fn write_and_prefetch(edit target: [Page], shape: PageShape, place: Size, bytes: [u8]) {
+  // Whole records that fit in the page replace those from `place` on, and no others.
+  claim every count in 1..=shape.records - place % shape.records {
+    if bytes.size == count * shape.record_size {
+      is_written(shape, target, old target, place, count, bytes)
+    }
+  }
+
   (index, slot) = shape.locate(u32(place))
   edit page = target[index][..]
-  at = slot * shape.record_size
-  end = at + bytes.size
-  copy_bytes(edit page[at..end], bytes)
+  end = write_at(edit page, slot * shape.record_size, bytes)
   for ahead in 0..bytes.size by cache_line { page.prefetch(end + ahead + cache_line - 1) }
+  prove every count in 1..=shape.records - slot {
+    if bytes.size == count * shape.record_size {
+      is_written(shape, target, old target, place, count, bytes)
+    }
+  } by {
+    page_is_written(shape, target, old target, place, count, bytes)
+  }
+}
+
+spec fn is_written(
+  shape: PageShape,
+  after: [Page],
+  before: [Page],
+  first: Int,
+  count: Int,
+  bytes: [u8],
+) -> Bool {
+  every place: Size {
+    shape.record_in(after, place)
+      == if first <= place < first + count {
+        record_at(bytes, shape.record_size, place - first)
+      } else {
+        shape.record_in(before, place)
+      }
+  }
+}
+
+// Returns where the bytes end.
+inline fn write_at(edit to: [u8], at: Int, bytes: [u8]) -> Int {
+  claim is_spliced(to, old to, at, bytes)
+
+  end = at + bytes.size
+  copy_bytes(edit to[at..end], bytes)
+  end
+}
+
+spec fn is_spliced(after: [u8], before: [u8], at: Int, bytes: [u8]) -> Bool {
+  0 <= at <= before.size - bytes.size and after == before[..at] + bytes + before[at + bytes.size..]
 }
 
 // Calling memcpy costs more than moving a short record does. The last two moves may overlap.
 inline fn copy_bytes(edit to: [u8], from: [u8]) {
   require to.size == from.size
+  claim to == from
 
   size = from.size
   if size > 1024 or size < 4 {

@@ -14,3 +14,72 @@ proof fn record_of_run(runs: [[u8]], size: RecordSize, index: Int, slot: Int) {
     flat_map_join(runs[..index + 1], runs[index + 1..], run => split(run, size))
   }
 }
+
+proof fn splice_replaces_records(
+  after: [u8],
+  before: [u8],
+  size: RecordSize,
+  first: Int,
+  count: Int,
+  bytes: [u8],
+  index: Int,
+) {
+  require is_spliced(after, before, first * size, bytes), bytes.size == count * size, index >= 0
+  claim record_at(after, size, index)
+    == if first <= index < first + count {
+      record_at(bytes, size, index - first)
+    } else {
+      record_at(before, size, index)
+    }
+
+  scaling_keeps_order(index, first, size)
+  scaling_keeps_order(index, first + count, size)
+  unfold record_at(after, size, index)
+  unfold record_at(before, size, index)
+  unfold record_at(bytes, size, index - first)
+}
+
+proof fn page_is_written(
+  shape: PageShape,
+  after: [Page],
+  before: [Page],
+  first: Int,
+  count: Int,
+  bytes: [u8],
+) {
+  spec page = first / shape.records
+
+  require first >= 0, page < before.size, after.size == before.size
+  require every other in 0..before.size { other == page or after[other] == before[other] }
+  require is_spliced(after[page], before[page], first % shape.records * shape.record_size, bytes)
+  require bytes.size == count * shape.record_size, first % shape.records + count <= shape.records
+
+  claim is_written(shape, after, before, first, count, bytes)
+
+  prove every place: Size {
+    shape.record_in(after, place)
+      == if first <= place < first + count {
+        record_at(bytes, shape.record_size, place - first)
+      } else {
+        shape.record_in(before, place)
+      }
+  } by {
+    (index, slot) = (first / shape.records, first % shape.records)
+    unfold shape.record_in(after, place)
+    unfold shape.record_in(before, place)
+    if place / shape.records == index {
+      prove place % shape.records - slot == place - first
+      splice_replaces_records(
+        after[index],
+        before[index],
+        shape.record_size,
+        slot,
+        count,
+        bytes,
+        place % shape.records,
+      )
+    } else {
+      prove not first <= place < first + count
+    }
+  }
+}
