@@ -86,6 +86,46 @@ pub spec fn in_bucket(records: [Record], digit: Digit, bucket: Int) -> [Record] 
   records.filter(record => digit.value(record) == bucket)
 }
 
+// A record goes after the earlier ones that are in its bucket.
+pub proof fn record_has_its_place(records: [Record], digit: Digit, position: Int) {
+  require 0 <= position < records.size
+
+  spec bucket = digit.value(records[position])
+  spec place =
+    bucket_start(records, digit, bucket) + in_bucket(records[..position], digit, bucket).size
+  claim place < records.size and scattered(records, digit)[place] == records[position]
+
+  own = digit.value(records[position])
+  bucket_joins(records[..position + 1], records[position + 1..], digit, own)
+  prove in_bucket(records[..position + 1], digit, own)
+    == in_bucket(records[..position], digit, own) + [records[position]]
+  bucket_is_a_range(records, digit, own)
+}
+
+pub proof fn bucket_joins(a: [Record], b: [Record], digit: Digit, bucket: Int) {
+  claim in_bucket(a + b, digit, bucket) == in_bucket(a, digit, bucket) + in_bucket(b, digit, bucket)
+}
+
+// A bucket's records are those from its start up to the next one's.
+pub proof fn bucket_is_a_range(records: [Record], digit: Digit, bucket: Int) {
+  require 0 <= bucket < 1 << digit.bits
+
+  spec start = bucket_start(records, digit, bucket)
+  spec end = bucket_start(records, digit, bucket + 1)
+  claim start <= end <= records.size
+    and scattered(records, digit)[start..end] == in_bucket(records, digit, bucket)
+  claim every place, record in scattered(records, digit) {
+    (digit.value(record) == bucket) == (start <= place < end)
+  }
+
+  bucket_is_among_first(records, digit, bucket, 1 << digit.bits)
+}
+
+pub proof fn starts_rise(records: [Record], digit: Digit, low: Int, high: Int) {
+  require low <= high
+  claim bucket_start(records, digit, low) <= bucket_start(records, digit, high)
+}
+
 // Whether the digit is the key's bits from `first_bit` up, in each of these records.
 pub spec fn reads_key(digit: Digit, layout: Layout, first_bit: Int, records: [Record]) -> Bool {
   0 <= first_bit <= layout.key_bits - digit.bits and every record in records {

@@ -69,6 +69,11 @@ pub spec fn PageShape.record_in(self, pages: [Page], place: Int) -> Record {
   record_at(pages.get(place / @records) else [], @record_size, place % @records)
 }
 
+// Whether the pages start with these records.
+pub spec fn PageShape.holds(self, pages: [Page], records: [Record]) -> Bool {
+  every place, record in records { @record_in(pages, place) == record }
+}
+
 // A list of zeros gets its memory only when it's first written, which would then be timed as part
 // of a pass. Any other byte has it mapped now.
 pub fn resident_buffer(size: Size) -> List<u8> {

@@ -4,7 +4,7 @@ part proofs/scatter
 
 import json { Json }
 import ./layout { Digit, DigitBits, RecordSize }
-import ./order { Record, bucket_start, in_bucket, record_at, split, split_runs }
+import ./order { Record, bucket_start, in_bucket, record_at, scattered, split, split_runs }
 import ./paged { Page, PageShape }
 
 // A cursor is a u32, which keeps twice as many buckets in the cache as an Int would.
@@ -42,6 +42,16 @@ pub fn block_size(record_size: RecordSize, method: Method) -> Size {
   }
 }
 
+// Whether each cursor is at its bucket's next free place, once `done` of the records have moved.
+pub spec fn are_cursors(cursors: [u32], records: [Record], digit: Digit, done: Int) -> Bool {
+  0 <= done <= records.size
+    and cursors.size == 1 << digit.bits
+    and every bucket, cursor in cursors {
+      cursor
+        == bucket_start(records, digit, bucket) + in_bucket(records[..done], digit, bucket).size
+    }
+}
+
 // Sets each bucket's cursor to the place of its first record.
 pub simd fn find_starts(
   source: [[u8]],
@@ -50,8 +60,7 @@ pub simd fn find_starts(
   digit: Digit,
 ) {
   require cursors.size == 1 << digit.bits
-  spec records = split_runs(source, record_size)
-  claim every bucket, cursor in cursors { cursor == bucket_start(records, digit, bucket) }
+  claim are_cursors(cursors, split_runs(source, record_size), digit, 0)
   claim never allocates
 
   with_constant_size(record_size, size => count_buckets(source, edit cursors, size, digit))
@@ -97,6 +106,9 @@ pub simd fn move_records(
 ) {
   require cursors.size == 1 << digit.bits
   require staging.size >= staging_size(shape.record_size, digit.bits, method)
+  spec records = split_runs(source, shape.record_size)
+  proved require are_cursors(cursors, records, digit, 0)
+  claim if method is :direct { shape.holds(target, scattered(records, digit)) }
   claim never allocates
 
   match method {
@@ -139,10 +151,28 @@ inline fn scatter_directly(
   shape: PageShape,
   digit: Digit,
 ) {
-  for_each_record(source, shape.record_size, (_, record) => {
+  spec records = split_runs(source, shape.record_size)
+  proved require are_cursors(cursors, records, digit, 0)
+  claim are_cursors(cursors, records, digit, records.size)
+  claim shape.holds(target, scattered(records, digit))
+
+  spec all = split_runs(source, shape.record_size)
+  proof none_has_moved(cursors, all, digit)
+  for_each_record(source, shape.record_size, (done, record) => {
+    invariant are_cursors(cursors, all, digit, done)
+    invariant every place, wanted in scattered(all, digit) {
+      if place < cursors[digit.value(wanted)] { shape.record_in(target, place) == wanted }
+    }
+
+    proof cursor_is_its_place(cursors, all, digit, done)
+    spec before = target
     place = advance(edit cursors, digit.bucket_of(record))
     write_and_prefetch(edit target, shape, place, record)
+    prove is_written(shape, target, before, place, 1, record)
+    prove record_at(record, shape.record_size, 0) == record
   })
+
+  proof all_have_moved(cursors, all, digit)
 }
 
 // The target is cut into blocks from its start, whatever the buckets are. A record waits in the

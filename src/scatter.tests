@@ -9,7 +9,7 @@ fn whole_record(record_size: RecordSize, byte_order: ByteOrder = :little) -> Lay
 
 // The target and the scratch space start dirty, as an earlier pass would leave them. The source
 // comes in runs of 7 records, and no page holds a whole number of the largest blocks.
-fn scattered(source: [u8], record_size: RecordSize, digit: Digit, method: Method) -> List<u8> {
+fn after_pass(source: [u8], record_size: RecordSize, digit: Digit, method: Method) -> List<u8> {
   shape = PageShape.new(record_size, if record_size.is_power_of_two() { 16 } else { 48 })
   runs = source.chunks(7 * record_size).list()
   var target = pages_of(shape, List.filled(source.size, u8(0xaa)))
@@ -25,8 +25,8 @@ const methods: List<Method> = [:direct, :staged(2), :staged(8), :staged(32)]
 test "records with equal digits keep their order" {
   digit = whole_record(2).digit(0, 2)
   method = each(methods)
-  expect scattered("3a1b3c0d1e", 2, digit, method) == "0d1b1e3a3c".bytes
-  expect scattered("", 2, digit, method) == []
+  expect after_pass("3a1b3c0d1e", 2, digit, method) == "0d1b1e3a3c".bytes
+  expect after_pass("", 2, digit, method) == []
 }
 
 test "each record size that has its own code, and its neighbors" {
@@ -36,7 +36,7 @@ test "each record size that has its own code, and its neighbors" {
   source = rng.bytes(150 * record_size)
   expected = plain.sorted_by_bits(layout, source, 5, 3)
   for method in methods {
-    expect scattered(source, record_size, layout.digit(5, 3), method) == expected
+    expect after_pass(source, record_size, layout.digit(5, 3), method) == expected
   }
 }
 
@@ -49,7 +49,7 @@ test "three buckets that start and end at every slot of a block" {
         digits = List.filled(high, u8(3)) + List.filled(middle, u8(1)) + List.filled(low, u8(0))
         var source = List<u8>()
         for position, digit in digits { source.extend([digit, u8(position)]) }
-        expect scattered(source, 2, layout.digit(0, 2), :staged(4))
+        expect after_pass(source, 2, layout.digit(0, 2), :staged(4))
           == plain.sorted_by_bits(layout, source, 0, 2)
       }
     }
@@ -72,6 +72,6 @@ test "a pass is a stable sort by its digit" (
   layout = whole_record(8)
   expected = plain.sorted_by_bits(layout, source, first_bit, bits)
   for method in methods {
-    expect scattered(source, 8, layout.digit(first_bit, bits), method) == expected
+    expect after_pass(source, 8, layout.digit(first_bit, bits), method) == expected
   }
 }

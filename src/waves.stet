@@ -2,6 +2,7 @@
 // part on each core. Measuring and sorting both run this code.
 import parallel
 import ./layout { Digit, DigitBits, RecordSize }
+import ./order { split_runs }
 import ./paged { Page, PageShape, Part, Records, resident_buffer }
 import ./scatter { Method }
 
@@ -106,16 +107,27 @@ fn new_cursors(bits: DigitBits) -> List<u32> {
 }
 
 // A part whose buckets have been counted, but whose records haven't moved.
-pub type Counted { runs: List<[u8]>, records: Size, starts: List<u32> }
+pub type Counted {
+  runs: List<[u8]>,
+  records: Size,
+  record_size: RecordSize,
+  digit: Digit,
+  starts: List<u32>,
+}
+  claim scatter.are_cursors(@starts, split_runs(@runs, @record_size), @digit, 0)
 
 pub fn count(source: Records, wave: Wave, digit: Digit) -> List<Counted> {
   parallel.filled_by(wave.parts(), index => {
-    (first, end) = (wave.bounds[index], wave.bounds[index + 1])
-    runs = source.runs(first, end)
-    var starts = new_cursors(digit.bits)
-    scatter.find_starts(runs, edit starts, source.shape.record_size, digit)
-    Counted { runs, records: end - first, starts }
+    count_part(source, wave.bounds[index], wave.bounds[index + 1], digit)
   })
+}
+
+fn count_part(source: Records, first: Size, end: Size, digit: Digit) -> Counted {
+  record_size = source.shape.record_size
+  runs = source.runs(first, end)
+  var starts = new_cursors(digit.bits)
+  scatter.find_starts(runs, edit starts, record_size, digit)
+  Counted { runs, records: end - first, record_size, digit, starts }
 }
 
 // The pages and the staging buffers that passes write to.
@@ -131,6 +143,10 @@ pub fn Workspace.new(shape: PageShape, spare_pages: Size, staging_size: Size) ->
 
 // Scatters each part into spare pages. The newest go first, as they're likeliest to be in a cache.
 pub fn Workspace.scatter(edit self, wave: [Counted], digit: Digit, method: Method) -> List<Part> {
+  require every part in wave {
+    part.digit == digit and part.record_size == @shape.record_size
+  }
+
   shape = @shape
   var targets = List<List<Page>>()
   for part in wave {

@@ -143,3 +143,20 @@ proof fn last_key_is_matched(layout: Layout, a: [Record], b: [Record]) {
   prove with_key(layout, a, key.value) == with_key(layout, b, key.value)
   prove with_key(layout, b, key.value).size > 0
 }
+
+proof fn bucket_is_among_first(records: [Record], digit: Digit, bucket: Int, buckets: Int) {
+  require bucket >= 0
+
+  spec all = first_buckets(records, digit, buckets)
+  spec start = bucket_start(records, digit, bucket)
+  spec end = bucket_start(records, digit, bucket + 1)
+  claim if bucket < buckets {
+    start <= end <= all.size and all[start..end] == in_bucket(records, digit, bucket)
+  }
+
+  claim every place, record in all {
+    (digit.value(record) == bucket) == (bucket < buckets and start <= place < end)
+  }
+
+  if buckets > 0 { bucket_is_among_first(records, digit, bucket, buckets - 1) }
+}

@@ -83,3 +83,35 @@ proof fn page_is_written(
     }
   }
 }
+
+proof fn cursor_is_its_place(cursors: [u32], records: [Record], digit: Digit, done: Int) {
+  require are_cursors(cursors, records, digit, done), done < records.size
+
+  spec bucket = digit.value(records[done])
+  claim cursors[bucket] < records.size
+    and scattered(records, digit)[cursors[bucket]] == records[done]
+  claim every b in 0..cursors.size {
+    in_bucket(records[..done + 1], digit, b).size
+      == in_bucket(records[..done], digit, b).size + Int(b == bucket)
+  }
+
+  order.record_has_its_place(records, digit, done)
+}
+
+proof fn none_has_moved(cursors: [u32], records: [Record], digit: Digit) {
+  require are_cursors(cursors, records, digit, 0)
+  claim every place, record in scattered(records, digit) {
+    place >= cursors[digit.value(record)]
+  } by {
+    order.bucket_is_a_range(records, digit, digit.value(record))
+  }
+}
+
+proof fn all_have_moved(cursors: [u32], records: [Record], digit: Digit) {
+  require are_cursors(cursors, records, digit, records.size)
+  claim every place, record in scattered(records, digit) {
+    place < cursors[digit.value(record)]
+  } by {
+    order.bucket_is_a_range(records, digit, digit.value(record))
+  }
+}
