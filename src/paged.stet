@@ -45,7 +45,11 @@ pub fn PageShape.footprint(self) -> Size {
 }
 
 // The most records that a staging block can have, and never cross from one page to the next.
-pub fn PageShape.most_block_records(self) -> Size { 1 << @shift }
+pub fn PageShape.most_block_records(self) -> Size {
+  claim result.is_power_of_two() and @records % result == 0
+
+  1 << @shift
+}
 
 // Returns the page that has the record in this place, and the record's slot there. It doesn't
 // divide, since a pass asks for every record.

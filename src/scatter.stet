@@ -1,6 +1,6 @@
 // One core's share of a pass: count the records in each bucket, and then move each one to its
 // bucket's next free place. They're read from runs, in order, and written to pages.
-part proofs/scatter
+part proofs/scatter, proofs/staging
 
 import json { Json }
 import ./layout { Digit, DigitBits, RecordSize }
@@ -108,7 +108,8 @@ pub simd fn move_records(
   require staging.size >= staging_size(shape.record_size, digit.bits, method)
   spec records = split_runs(source, shape.record_size)
   proved require are_cursors(cursors, records, digit, 0)
-  claim if method is :direct { shape.holds(target, scattered(records, digit)) }
+  claim shape.holds(target, scattered(records, digit))
+  claim are_cursors(cursors, records, digit, records.size)
   claim never allocates
 
   match method {
@@ -118,12 +119,14 @@ pub simd fn move_records(
     :staged(wanted) => {
       // This only cuts a block that's larger than any that's measured.
       block_records = min(wanted, shape.most_block_records())
+      proof smaller_power_divides(block_records, shape.most_block_records(), shape.records)
       with_constant_size(shape.record_size, record_size => {
         sized = PageShape { ..shape, record_size }
         stage(source, edit target, edit cursors, edit staging, sized, digit, block_records)
       })
 
-      drain(edit target, cursors, staging, shape, block_records)
+      spec all = split_runs(source, shape.record_size)
+      drain(edit target, cursors, staging, shape, digit, block_records, proof_only(all))
     }
   }
 }
@@ -189,21 +192,48 @@ inline fn stage(
   digit: Digit,
   block_records: Size,
 ) {
+  spec records = split_runs(source, shape.record_size)
+  proved require are_cursors(cursors, records, digit, 0), fills_pages(shape, block_records)
+  claim are_cursors(cursors, records, digit, records.size)
+  claim is_staged(target, cursors, staging, shape, digit, block_records, records)
+
+  spec all = split_runs(source, shape.record_size)
+  proof none_has_moved(cursors, all, digit)
   record_size = shape.record_size
   last_slot = block_records - 1
   block_bytes = block_records * record_size
-  for_each_record(source, record_size, (_, record) => {
+  for_each_record(source, record_size, (done, record) => {
+    invariant are_cursors(cursors, all, digit, done)
+    invariant is_staged(target, cursors, staging, shape, digit, block_records, all)
+
+    spec before = Buffers { target, cursors, staging }
+    proof cursor_is_its_place(cursors, all, digit, done)
     bucket = digit.bucket_of(record)
     place = advance(edit cursors, bucket)
     slot = place & last_slot
     block_start = bucket * block_bytes
-    slot_start = block_start + slot * record_size
-    copy_bytes(edit staging[slot_start..slot_start + record_size], record)
+    _ = write_at(edit staging, block_start + slot * record_size, record)
     if slot == last_slot {
       block = staging[block_start..block_start + block_bytes]
+      proof block_is_in_one_page(place - last_slot, block_records, shape.records)
+      proof in_same_block(place - last_slot, place, block_records)
       write_and_prefetch(edit target, shape, place - last_slot, block)
     }
+
+    proof record_is_staged(
+      Buffers { target, cursors, staging },
+      before,
+      shape,
+      digit,
+      block_records,
+      all,
+      done,
+    )
   })
+}
+
+spec fn fills_pages(shape: PageShape, block_records: Size) -> Bool {
+  block_records.is_power_of_two() and shape.records % block_records == 0
 }
 
 // Writes the records that each bucket has in a block that it never filled. By now each cursor is at
@@ -213,21 +243,35 @@ fn drain(
   cursors: [u32],
   staging: [u8],
   shape: PageShape,
+  digit: Digit,
   block_records: Size,
+  records: ProofOnly<List<Record>>,
 ) {
+  proved require are_cursors(cursors, records, digit, records.size),
+    fills_pages(shape, block_records)
+  proved require is_staged(target, cursors, staging, shape, digit, block_records, records)
+  claim shape.holds(target, scattered(records, digit))
+
   record_size = shape.record_size
   var start = 0
   for bucket, cursor in cursors {
+    invariant start == bucket_start(records, digit, bucket)
+    invariant is_drained(target, old target, shape, scattered(records, digit), start)
+
+    spec before = target
     end = Int(cursor)
     first_waiting = max(start, end & ~(block_records - 1))
     if first_waiting < end {
       slot = bucket * block_records + (first_waiting & (block_records - 1))
       waiting = staging[slot * record_size..(slot + end - first_waiting) * record_size]
-      (page, page_slot) = shape.locate(u32(first_waiting))
-      at = page_slot * record_size
-      copy_bytes(edit target[page][at..at + waiting.size], waiting)
+      proof block_is_in_one_page(first_waiting, block_records, shape.records)
+      proof in_same_block(first_waiting, end, block_records)
+      write_and_prefetch(edit target, shape, first_waiting, waiting)
+      prove is_flushed(shape, target, before, first_waiting, end - first_waiting, staging, slot)
     }
 
+    spec staged = Buffers { target: old target, cursors, staging }
+    proof bucket_is_drained(target, before, staged, shape, digit, block_records, records, bucket)
     start = end
   }
 }

@@ -160,3 +160,13 @@ proof fn bucket_is_among_first(records: [Record], digit: Digit, bucket: Int, buc
 
   if buckets > 0 { bucket_is_among_first(records, digit, bucket, buckets - 1) }
 }
+
+pub proof fn record_of_slice(bytes: [u8], size: RecordSize, first: Int, end: Int, index: Int) {
+  require 0 <= first * size <= end * size <= bytes.size, 0 <= index < end - first
+  claim record_at(bytes[first * size..end * size], size, index)
+    == record_at(bytes, size, first + index)
+
+  scaling_keeps_order(index, end - first, size)
+  unfold record_at(bytes[first * size..end * size], size, index)
+  unfold record_at(bytes, size, first + index)
+}
