@@ -3,7 +3,7 @@
 part proofs/paged
 
 import ./layout { RecordSize }
-import ./order { Record, record_at }
+import ./order { Record, record_at, split, split_runs }
 
 pub type Page = List<u8>
 
@@ -73,6 +73,10 @@ pub spec fn PageShape.record_in(self, pages: [Page], place: Int) -> Record {
   record_at(pages.get(place / @records) else [], @record_size, place % @records)
 }
 
+pub spec fn PageShape.records_in(self, pages: [Page], first: Int, end: Int) -> [Record] {
+  range_list(first, end).map(place => @record_in(pages, place))
+}
+
 // Whether the pages start with these records.
 pub spec fn PageShape.holds(self, pages: [Page], records: [Record]) -> Bool {
   every place, record in records { @record_in(pages, place) == record }
@@ -91,13 +95,34 @@ const huge_page_size = 2 << 20
 
 // A stretch of records that was scattered by itself. `ends` has the place where each bucket ends.
 // The first `released` of its pages have been taken away.
-pub type Part { pages: List<Page>, ends: List<u32>, released: Size = 0 }
+pub type Part {
+  pub readonly pages: List<Page>,
+  pub readonly ends: List<u32>,
+  pub readonly released: Size = 0,
+}
+  claim are_ends(@ends)
 
-pub fn Part.new(take pages: List<Page>, take ends: List<u32>) -> Part { Part { pages, ends } }
+pub spec fn are_ends(ends: [u32]) -> Bool {
+  ends.size > 0 and every j in 0..ends.size {
+    every i in 0..j { ends[i] <= ends[j] }
+  }
+}
+
+pub fn Part.new(take pages: List<Page>, take ends: List<u32>) -> Part {
+  proved require are_ends(ends)
+
+  Part { pages, ends }
+}
 
 pub fn Part.into_pages(take self) -> List<Page> {
-  var pages = take @pages
-  pages.split_off(@released)
+  Part { pages, released, .. } = take self
+  var all = pages
+  all.split_off(released)
+}
+
+// The place where a bucket starts. Any bucket after the last starts at the part's end.
+pub spec fn Part.edge(self, bucket: Int) -> Int {
+  if bucket <= 0 { 0 } else { @ends.get(min(bucket, @ends.size) - 1) else 0 }
 }
 
 fn Part.start(self, bucket: Size) -> Size {
@@ -106,17 +131,61 @@ fn Part.start(self, bucket: Size) -> Size {
 
 // The records' order is the first bucket of each part in turn, then the second of each, and so on.
 // So parts never have to be merged, as whatever reads them next takes them in that order.
-pub type Records { pub readonly shape: PageShape, pub readonly count: Size, parts: List<Part> }
+pub type Records {
+  pub readonly shape: PageShape,
+  pub readonly count: Size,
+  pub readonly parts: List<Part>,
+}
+  claim @parts.size > 0 and every part in @parts { part.ends.size == @parts[0].ends.size }
+  claim @parts.size > 0 and @count == position_of(@parts, @parts[0].ends.size, 0)
+
+// All of the records, in that order.
+pub spec fn Records.all(self) -> [Record] {
+  opaque
+
+  claim result.size == @count
+
+  records_before(@shape, @parts, @parts[0].ends.size, 0)
+}
+
+// The records that come before this bucket of the part at `index`.
+pub spec fn records_before(shape: PageShape, parts: [Part], bucket: Int, index: Int) -> [Record] {
+  require bucket >= 0, 0 <= index <= parts.size
+  decreases (bucket, index)
+  claim result.size == position_of(parts, bucket, index)
+
+  if index == 0 {
+    return if bucket == 0 { [] } else { records_before(shape, parts, bucket - 1, parts.size) }
+  }
+
+  part = parts[index - 1]
+  records_before(shape, parts, bucket, index - 1)
+    + shape.records_in(part.pages, part.edge(bucket), part.edge(bucket + 1))
+}
+
+pub spec fn position_of(parts: [Part], bucket: Int, index: Int) -> Int {
+  require 0 <= index <= parts.size
+
+  parts[..index].sum(part => part.edge(bucket + 1)) + parts[index..].sum(part => part.edge(bucket))
+}
 
 // The first `count` records in these pages, in the order that they're in.
 pub fn Records.of_pages(shape: PageShape, count: Size, take pages: List<Page>) -> Records {
-  Records.of_parts(shape, [Part.new(pages, [u32(count)])])
+  claim result.shape == shape and result.all() == shape.records_in(pages, 0, count)
+
+  records = Records.of_parts(shape, [Part.new(pages, [u32(count)])])
+  proof {
+    unfold records.all()
+    unfold records_before(shape, records.parts, 1, 0) 3
+  }
+
+  records
 }
 
 pub fn Records.of_parts(shape: PageShape, take parts: List<Part>) -> Records {
   require parts.size > 0, parts.all(part => part.ends.size == parts[0].ends.size)
 
-  Records { shape, count: parts.sum(part => part.start(part.ends.size)), parts }
+  Records { shape, count: bucket_start(parts, parts[0].ends.size), parts }
 }
 
 pub fn Records.into_pages(take self) -> List<Page> {
@@ -128,24 +197,76 @@ pub fn Records.into_pages(take self) -> List<Page> {
 // Returns the records from position `first` up to `end`, as runs that each lie within one page.
 pub fn Records.runs(self, first: Size, end: Size) -> List<[u8]> {
   require first <= end <= @count
+  claim are_runs_of(result, @shape.record_size, @all()[first..end])
 
   (from, to) = (@cut_at(first), @cut_at(end))
-  record_size = @shape.record_size
   var runs = List<[u8]>()
-  for bucket in from.bucket..=to.bucket {
+  proof if from.bucket > to.bucket { positions_rise(@parts, to.bucket + 1, 0, from.bucket, 0) }
+  for bucket in from.bucket..to.bucket + 1 {
+    invariant are_runs_of(
+      runs,
+      @shape.record_size,
+      @all()[first..max(first, min(position_of(@parts, bucket, 0), end))],
+    )
+
     for index, part in @parts {
+      invariant are_runs_of(
+        runs,
+        @shape.record_size,
+        @all()[first..max(first, min(position_of(@parts, bucket, index), end))],
+      )
+
       var place = max(part.start(bucket), from.places[index])
       stop = min(Int(part.ends[bucket]), to.places[index])
+
+      // Adding this to a place in the bucket gives its position.
+      spec offset = position_of(@parts, bucket, index) - part.edge(bucket)
+      proof {
+        bucket_is_in_place(self, bucket, index)
+        cut_splits_bucket(@parts, from, first, bucket, index)
+        cut_splits_bucket(@parts, to, end, bucket, index)
+      }
+
+      if place >= stop { continue }
       while place < stop {
-        (page, slot) = @shape.locate(u32(place))
-        count = min(stop - place, @shape.records - slot)
-        runs.push(part.pages[page][slot * record_size..(slot + count) * record_size])
+        invariant part.edge(bucket) <= place <= stop and first <= offset + place <= end
+        invariant are_runs_of(runs, @shape.record_size, @all()[first..offset + place])
+
+        (run, count) = @shape.run_at(part.pages, place, stop)
+        prove split(run, @shape.record_size) == @all()[offset + place..offset + place + count]
+        proof run_extends(
+          runs,
+          run,
+          @shape.record_size,
+          @all(),
+          first,
+          offset + place,
+          offset + place + count,
+        )
+        runs.push(run)
         place += count
       }
     }
   }
 
   runs
+}
+
+spec fn are_runs_of(runs: [[u8]], record_size: RecordSize, records: [Record]) -> Bool {
+  split_runs(runs, record_size) == records and every run in runs { run.size % record_size == 0 }
+}
+
+// Returns the records from `place` up to `stop` or the end of its page, and how many they are.
+inline fn PageShape.run_at(self, pages: [Page], place: Size, stop: Size) -> ([u8], Size) {
+  require place < stop
+  claim 0 < result.1 <= stop - place and result.0.size % @record_size == 0
+  claim split(result.0, @record_size) == @records_in(pages, place, place + result.1)
+
+  (page, slot) = @locate(u32(place))
+  count = min(stop - place, @records - slot)
+  run = pages[page][slot * @record_size..(slot + count) * @record_size]
+  proof run_is_in_page(self, pages, place, count)
+  (run, count)
 }
 
 // Fills `target` with records, from position `first` on.
@@ -175,14 +296,26 @@ pub fn Records.release_before(edit self, position: Size, edit spare: List<Page>)
 data Cut { bucket: Size, places: List<Size> }
 
 fn Records.cut_at(self, position: Size) -> Cut {
+  require position <= @count
+  claim is_cut(@parts, result, position) and result.bucket < @parts[0].ends.size
+  claim result.places.sum() == position
+
   var bucket = 0, above = @parts[0].ends.size
   while above - bucket > 1 {
+    invariant 0 <= bucket < above <= @parts[0].ends.size
+    invariant position_of(@parts, bucket, 0) <= position <= position_of(@parts, above, 0)
+
     middle = (bucket + above) / 2
-    if @bucket_start(middle) <= position { bucket = middle } else { above = middle }
+    if bucket_start(@parts, middle) <= position { bucket = middle } else { above = middle }
   }
 
-  var places = List<Size>(), left = position - @bucket_start(bucket)
-  for part in @parts {
+  var places = List<Size>(), left = position - bucket_start(@parts, bucket)
+  for index, part in @parts {
+    invariant places.size == index and left == max(position - position_of(@parts, bucket, index), 0)
+    invariant every i, place in places { place == place_of(@parts, position, bucket, i) }
+    invariant places.sum() + left + @parts[index..].sum(later => later.edge(bucket)) == position
+
+    proof positions_step(@parts, bucket, index)
     taken = min(left, Int(part.ends[bucket]) - part.start(bucket))
     places.push(part.start(bucket) + taken)
     left -= taken
@@ -191,4 +324,8 @@ fn Records.cut_at(self, position: Size) -> Cut {
   Cut { bucket, places }
 }
 
-fn Records.bucket_start(self, bucket: Size) -> Size { @parts.sum(part => part.start(bucket)) }
+fn bucket_start(parts: [Part], bucket: Size) -> Size {
+  claim result == position_of(parts, bucket, 0)
+
+  parts.sum(part => part.start(bucket))
+}

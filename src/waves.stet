@@ -2,7 +2,7 @@
 // part on each core. Measuring and sorting both run this code.
 import parallel
 import ./layout { Digit, DigitBits, RecordSize }
-import ./order { split_runs }
+import ./order { Record, bucket_start, scattered, split_runs }
 import ./paged { Page, PageShape, Part, Records, resident_buffer }
 import ./scatter { Method }
 
@@ -130,6 +130,45 @@ fn count_part(source: Records, first: Size, end: Size, digit: Digit) -> Counted 
   Counted { runs, records: end - first, record_size, digit, starts }
 }
 
+pub spec fn Counted.all(self) -> [Record] { split_runs(@runs, @record_size) }
+
+// Returns where each bucket ends.
+fn Counted.move_to(
+  self,
+  edit target: [Page],
+  edit staging: [u8],
+  shape: PageShape,
+  method: Method,
+) -> List<u32> {
+  require shape.record_size == @record_size
+  claim paged.are_ends(result) and is_scattered(shape, target, result, @all(), @digit)
+
+  var cursors = new_cursors(@digit.bits)
+  cursors.copy_from(@starts)
+  scatter.move_records(@runs, edit target, edit cursors, edit staging, shape, @digit, method)
+  prove every j in 0..cursors.size {
+    every i in 0..j { cursors[i] <= cursors[j] }
+  } by {
+    order.starts_rise(@all(), @digit, i + 1, j + 1)
+  }
+
+  cursors
+}
+
+// Whether the pages have these records by their digit, in buckets that end where `ends` says.
+pub spec fn is_scattered(
+  shape: PageShape,
+  pages: [Page],
+  ends: [u32],
+  records: [Record],
+  digit: Digit,
+) -> Bool {
+  opaque
+  shape.holds(pages, scattered(records, digit))
+    and ends.size == 1 << digit.bits
+    and every bucket, end in ends { end == bucket_start(records, digit, bucket + 1) }
+}
+
 // The pages and the staging buffers that passes write to.
 pub type Workspace { shape: PageShape, pub spare: List<Page>, staging: List<u8> }
 
@@ -157,15 +196,12 @@ pub fn Workspace.scatter(edit self, wave: [Counted], digit: Digit, method: Metho
   staging_size = staging_for_each_core(shape.record_size, digit.bits, method)
   edit staging = @staging[..]
   parallel.each_index(wave.size, index => {
-    cursors[index] = new_cursors(digit.bits)
-    cursors[index].copy_from(wave[index].starts)
-    scatter.move_records(
-      wave[index].runs,
+    invariant every i in 0..index { paged.are_ends(cursors[i]) }
+
+    cursors[index] = wave[index].move_to(
       edit targets[index],
-      edit cursors[index],
       edit staging.chunk(index, staging_size),
       shape,
-      digit,
       method,
     )
   })

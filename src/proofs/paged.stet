@@ -14,3 +14,131 @@ proof fn reciprocal_divides(place: u32, records: PageRecords) {
   prove 1 << 32 <= reciprocal <= (slot + 1) * reciprocal < 1 << 64
   prove (Int(place) + 1) * reciprocal == page * (1 << 64) + rest
 }
+
+spec fn is_cut(parts: [Part], cut: Cut, position: Int) -> Bool {
+  position_of(parts, cut.bucket, 0) <= position <= position_of(parts, cut.bucket + 1, 0)
+    and cut.places.size == parts.size
+    and every index, place in cut.places { place == place_of(parts, position, cut.bucket, index) }
+}
+
+// The place that's nearest to a position, within one bucket of one part.
+spec fn place_of(parts: [Part], position: Int, bucket: Int, index: Int) -> Int {
+  require 0 <= index < parts.size
+
+  past_start = max(position - position_of(parts, bucket, index), 0)
+  min(parts[index].edge(bucket) + past_start, parts[index].edge(bucket + 1))
+}
+
+proof fn positions_step(parts: [Part], bucket: Int, index: Int) {
+  require 0 <= index < parts.size
+
+  spec size = parts[index].edge(bucket + 1) - parts[index].edge(bucket)
+  claim size >= 0
+    and position_of(parts, bucket, index + 1) == position_of(parts, bucket, index) + size
+}
+
+proof fn positions_rise(
+  parts: [Part],
+  bucket: Int,
+  index: Int,
+  later_bucket: Int,
+  later_index: Int,
+) {
+  require bucket >= 0, 0 <= index <= parts.size, 0 <= later_index <= parts.size
+  require bucket < later_bucket or (bucket == later_bucket and index <= later_index)
+  decreases (later_bucket, later_index)
+  claim position_of(parts, bucket, index) <= position_of(parts, later_bucket, later_index)
+
+  if bucket == later_bucket and index == later_index { return }
+  if later_index == 0 {
+    positions_rise(parts, bucket, index, later_bucket - 1, parts.size)
+  } else {
+    positions_rise(parts, bucket, index, later_bucket, later_index - 1)
+    positions_step(parts, later_bucket, later_index - 1)
+  }
+}
+
+// A cut is after all of each earlier bucket, and before all of each later one.
+proof fn cut_splits_bucket(parts: [Part], cut: Cut, position: Int, bucket: Int, index: Int) {
+  require is_cut(parts, cut, position), bucket >= 0, 0 <= index < parts.size
+  claim min(max(parts[index].edge(bucket), cut.places[index]), parts[index].edge(bucket + 1))
+    == place_of(parts, position, bucket, index)
+
+  positions_step(parts, bucket, index)
+  if bucket < cut.bucket { positions_rise(parts, bucket, index + 1, cut.bucket, 0) }
+  if bucket > cut.bucket { positions_rise(parts, cut.bucket + 1, 0, bucket, index) }
+}
+
+proof fn order_only_grows(
+  shape: PageShape,
+  parts: [Part],
+  bucket: Int,
+  index: Int,
+  later_bucket: Int,
+  later_index: Int,
+) {
+  require bucket >= 0, 0 <= index <= parts.size, 0 <= later_index <= parts.size
+  require bucket < later_bucket or (bucket == later_bucket and index <= later_index)
+  decreases (later_bucket, later_index)
+  claim records_before(shape, parts, bucket, index)
+    .is_prefix_of(records_before(shape, parts, later_bucket, later_index))
+
+  if bucket == later_bucket and index == later_index { return }
+  if later_index == 0 {
+    order_only_grows(shape, parts, bucket, index, later_bucket - 1, parts.size)
+  } else {
+    order_only_grows(shape, parts, bucket, index, later_bucket, later_index - 1)
+  }
+}
+
+proof fn bucket_is_in_place(records: Records, bucket: Int, index: Int) {
+  require 0 <= bucket < records.parts[0].ends.size, 0 <= index < records.parts.size
+
+  spec part = records.parts[index]
+  spec offset = position_of(records.parts, bucket, index) - part.edge(bucket)
+  claim part.edge(bucket) <= part.edge(bucket + 1)
+  claim position_of(records.parts, bucket, index + 1) == offset + part.edge(bucket + 1)
+  claim every position in offset + part.edge(bucket)..offset + part.edge(bucket + 1) {
+    0 <= position < records.count
+      and records.all()[position] == records.shape.record_in(part.pages, position - offset)
+  }
+
+  unfold records.all()
+  unfold records_before(records.shape, records.parts, bucket, index + 1)
+  positions_step(records.parts, bucket, index)
+  order_only_grows(records.shape, records.parts, bucket, index + 1, records.parts[0].ends.size, 0)
+}
+
+proof fn run_is_in_page(shape: PageShape, pages: [Page], place: Int, count: Int) {
+  spec size = shape.record_size
+  spec page = place / shape.records
+  spec slot = place % shape.records
+  spec run = pages[page][slot * size..(slot + count) * size]
+
+  require place >= 0, page < pages.size, 0 < count <= shape.records - slot
+  require (slot + count) * size <= pages[page].size
+
+  claim run.size % size == 0
+      and split(run, size) == shape.records_in(pages, place, place + count) by {
+    division_is_unique(run.size, size, count, 0)
+    prove every i in 0..count { record_at(run, size, i) == shape.record_in(pages, place + i) } by {
+      division_is_unique(place + i, shape.records, page, slot + i)
+      order.record_of_slice(pages[page], size, slot, slot + count, i)
+      unfold shape.record_in(pages, place + i)
+    }
+  }
+}
+
+proof fn run_extends(
+  runs: [[u8]],
+  run: [u8],
+  size: RecordSize,
+  all: [Record],
+  first: Int,
+  middle: Int,
+  end: Int,
+) {
+  require 0 <= first <= middle <= end <= all.size, are_runs_of(runs, size, all[first..middle])
+  require run.size % size == 0, split(run, size) == all[middle..end]
+  claim are_runs_of(runs + [run], size, all[first..end])
+}
