@@ -282,13 +282,30 @@ pub fn Records.copy_to(self, edit target: [u8], first: Size) {
 // again. Each part keeps at most one page that has any of those.
 pub fn Records.release_before(edit self, position: Size, edit spare: List<Page>) {
   require position <= @count
+  claim @shape == old @shape and @count == old @count
 
-  for index, place in @cut_at(position).places {
-    edit part = @parts[index]
-    while part.released < place / @shape.records {
-      spare.push(replace(edit part.pages[part.released], []))
-      part.released += 1
-    }
+  // No page is released while it has a record that's still to be read.
+  claim @all()[position..] == (old self).all()[position..]
+
+  cut = @cut_at(position)
+  for index, place in cut.places {
+    invariant @parts.size == old @parts.size
+    invariant every i, part in @parts { is_kept_from(@shape, part, (old @parts)[i], cut.places[i]) }
+
+    @parts[index].release_before(@shape, place, edit spare)
+  }
+
+  proof rest_is_kept(@shape, @parts, old @parts, cut, position, @parts[0].ends.size, 0)
+}
+
+fn Part.release_before(edit self, shape: PageShape, place: Size, edit spare: List<Page>) {
+  claim is_kept_from(shape, self, old self, place)
+
+  while @released < place / shape.records {
+    invariant is_kept_from(shape, self, old self, place)
+
+    spare.push(replace(edit @pages[@released], []))
+    @released += 1
   }
 }
 

@@ -142,3 +142,48 @@ proof fn run_extends(
   require run.size % size == 0, split(run, size) == all[middle..end]
   claim are_runs_of(runs + [run], size, all[first..end])
 }
+
+spec fn is_kept_from(shape: PageShape, after: Part, before: Part, place: Int) -> Bool {
+  after.ends == before.ends
+    and after.pages.size == before.pages.size
+    and every index, page in after.pages {
+      index < place / shape.records or page == before.pages[index]
+    }
+}
+
+proof fn rest_is_kept(
+  shape: PageShape,
+  after: [Part],
+  before: [Part],
+  cut: Cut,
+  position: Int,
+  bucket: Int,
+  index: Int,
+) {
+  require is_cut(before, cut, position),
+    after.size == before.size,
+    bucket >= 0,
+    0 <= index <= before.size
+  require every i, part in after { is_kept_from(shape, part, before[i], cut.places[i]) }
+  decreases (bucket, index)
+
+  spec now = records_before(shape, after, bucket, index)
+  spec was = records_before(shape, before, bucket, index)
+  claim now.size == was.size and every i, record in now { i < position or record == was[i] }
+
+  if index == 0 {
+    if bucket > 0 {
+      rest_is_kept(shape, after, before, cut, position, bucket - 1, before.size)
+    }
+
+    return
+  }
+
+  rest_is_kept(shape, after, before, cut, position, bucket, index - 1)
+  cut_splits_bucket(before, cut, position, bucket, index - 1)
+  (kept, part) = (after[index - 1], before[index - 1])
+  prove is_kept_from(shape, kept, part, cut.places[index - 1])
+  prove every place in cut.places[index - 1]..part.edge(bucket + 1) {
+    shape.record_in(kept.pages, place) == shape.record_in(part.pages, place)
+  }
+}
