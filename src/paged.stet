@@ -125,6 +125,10 @@ pub spec fn Part.edge(self, bucket: Int) -> Int {
   if bucket <= 0 { 0 } else { @ends.get(min(bucket, @ends.size) - 1) else 0 }
 }
 
+pub spec fn Part.bucket(self, shape: PageShape, bucket: Int) -> [Record] {
+  shape.records_in(@pages, @edge(bucket), @edge(bucket + 1))
+}
+
 fn Part.start(self, bucket: Size) -> Size {
   if bucket == 0 { 0 } else { @ends[bucket - 1] }
 }
@@ -158,9 +162,7 @@ pub spec fn records_before(shape: PageShape, parts: [Part], bucket: Int, index: 
     return if bucket == 0 { [] } else { records_before(shape, parts, bucket - 1, parts.size) }
   }
 
-  part = parts[index - 1]
-  records_before(shape, parts, bucket, index - 1)
-    + shape.records_in(part.pages, part.edge(bucket), part.edge(bucket + 1))
+  records_before(shape, parts, bucket, index - 1) + parts[index - 1].bucket(shape, bucket)
 }
 
 pub spec fn position_of(parts: [Part], bucket: Int, index: Int) -> Int {

@@ -1,5 +1,6 @@
 // Carries out a plan, and times each of its passes.
 import ./layout { Digit, DigitBits, Layout }
+import ./order { scattered }
 import ./paged { PageShape, Part, Records }
 import ./plan { Job, Pass, Plan }
 import ./scatter { Method }
@@ -44,14 +45,42 @@ fn run_pass(
   method: Method,
   sharing: Sharing,
 ) {
+  require workspace.shape == records.shape
+  claim records.shape == old records.shape and workspace.shape == records.shape
+
+  // It keeps every record, and the order of those with equal digits.
+  claim records.all() == scattered((old records).all(), digit)
+
+  spec input = records.all()
+  spec var done = 0
   shape = records.shape
+  all_waves = sharing.waves(shape, records.count, digit.bits)
   var parts = List<Part>()
-  for wave in sharing.waves(shape, records.count, digit.bits) {
-    parts.append(workspace.scatter(waves.count(records, wave, digit), digit, method))
+  for index, wave in all_waves {
+    invariant records.shape == shape and workspace.shape == shape and records.count == input.size
+    invariant done == if index == 0 { 0 } else { all_waves[index - 1].end() }
+    invariant 0 <= done <= input.size and records.all()[done..] == input[done..]
+    invariant waves.are_scattered(shape, parts, input[..done], digit)
+
+    prove wave.bounds[0] == done and done <= wave.end()
+    prove records.all()[done..wave.end()] == input[done..wave.end()]
+    next = workspace.scatter(waves.count(records, wave, digit), digit, method)
+    proof waves.scattered_parts_join(
+      shape,
+      parts,
+      next,
+      input[..done],
+      input[done..wave.end()],
+      digit,
+    )
+    prove input[..done] + input[done..wave.end()] == input[..wave.end()]
+    parts.append(next)
     records.release_before(wave.end(), edit workspace.spare)
+    spec done = wave.end()
   }
 
   emptied = replace(edit records, Records.of_parts(shape, parts))
+  proof waves.parts_need_no_merging(records, input, digit)
   workspace.spare.append(emptied.into_pages())
 }
 

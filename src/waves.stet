@@ -1,8 +1,10 @@
 // Shares a pass among cores. The records are cut into parts, and each wave of the pass scatters one
 // part on each core. Measuring and sorting both run this code.
+part proofs/waves
+
 import parallel
 import ./layout { Digit, DigitBits, RecordSize }
-import ./order { Record, bucket_start, scattered, split_runs }
+import ./order { Record, bucket_start, in_bucket, scattered, split_runs }
 import ./paged { Page, PageShape, Part, Records, resident_buffer }
 import ./scatter { Method }
 
@@ -117,12 +119,19 @@ pub type Counted {
   claim scatter.are_cursors(@starts, split_runs(@runs, @record_size), @digit, 0)
 
 pub fn count(source: Records, wave: Wave, digit: Digit) -> List<Counted> {
-  parallel.filled_by(wave.parts(), index => {
+  claim records_of(result) == source.all()[wave.bounds[0]..wave.end()]
+
+  parts = parallel.filled_by(wave.parts(), index => {
     count_part(source, wave.bounds[index], wave.bounds[index + 1], digit)
   })
+
+  proof parts_make_wave(parts, source.all(), wave.bounds)
+  parts
 }
 
 fn count_part(source: Records, first: Size, end: Size, digit: Digit) -> Counted {
+  claim first <= end <= source.count and result.all() == source.all()[first..end]
+
   record_size = source.shape.record_size
   runs = source.runs(first, end)
   var starts = new_cursors(digit.bits)
@@ -131,6 +140,8 @@ fn count_part(source: Records, first: Size, end: Size, digit: Digit) -> Counted 
 }
 
 pub spec fn Counted.all(self) -> [Record] { split_runs(@runs, @record_size) }
+
+pub spec fn records_of(wave: [Counted]) -> [Record] { wave.flat_map(part => part.all()) }
 
 // Returns where each bucket ends.
 fn Counted.move_to(
@@ -156,7 +167,7 @@ fn Counted.move_to(
 }
 
 // Whether the pages have these records by their digit, in buckets that end where `ends` says.
-pub spec fn is_scattered(
+spec fn is_scattered(
   shape: PageShape,
   pages: [Page],
   ends: [u32],
@@ -169,8 +180,25 @@ pub spec fn is_scattered(
     and every bucket, end in ends { end == bucket_start(records, digit, bucket + 1) }
 }
 
+// Whether each bucket, taken from one part after another, has its share of these records in order.
+pub spec fn are_scattered(
+  shape: PageShape,
+  parts: [Part],
+  records: [Record],
+  digit: Digit,
+) -> Bool {
+  (every part in parts { part.ends.size == 1 << digit.bits })
+    and every bucket in 0..1 << digit.bits {
+      across_parts(shape, parts, bucket) == in_bucket(records, digit, bucket)
+    }
+}
+
+spec fn across_parts(shape: PageShape, parts: [Part], bucket: Int) -> [Record] {
+  parts.flat_map(part => part.bucket(shape, bucket))
+}
+
 // The pages and the staging buffers that passes write to.
-pub type Workspace { shape: PageShape, pub spare: List<Page>, staging: List<u8> }
+pub type Workspace { pub readonly shape: PageShape, pub spare: List<Page>, staging: List<u8> }
 
 pub fn Workspace.new(shape: PageShape, spare_pages: Size, staging_size: Size) -> Workspace {
   Workspace {
@@ -186,6 +214,8 @@ pub fn Workspace.scatter(edit self, wave: [Counted], digit: Digit, method: Metho
     part.digit == digit and part.record_size == @shape.record_size
   }
 
+  claim @shape == old @shape and are_scattered(@shape, result, records_of(wave), digit)
+
   shape = @shape
   var targets = List<List<Page>>()
   for part in wave {
@@ -197,6 +227,9 @@ pub fn Workspace.scatter(edit self, wave: [Counted], digit: Digit, method: Metho
   edit staging = @staging[..]
   parallel.each_index(wave.size, index => {
     invariant every i in 0..index { paged.are_ends(cursors[i]) }
+    invariant every i in 0..index {
+      is_scattered(shape, targets[i], cursors[i], wave[i].all(), digit)
+    }
 
     cursors[index] = wave[index].move_to(
       edit targets[index],
@@ -206,9 +239,23 @@ pub fn Workspace.scatter(edit self, wave: [Counted], digit: Digit, method: Metho
     )
   })
 
+  spec ends = cursors
   var parts = List<Part>()
   for index, pages in take targets {
-    parts.push(Part.new(pages, replace(edit cursors[index], [])))
+    invariant cursors.size == wave.size and every i in index..wave.size { cursors[i] == ends[i] }
+    invariant are_scattered(shape, parts, records_of(wave[..index]), digit)
+
+    part = Part.new(pages, replace(edit cursors[index], []))
+    proof one_part_is_scattered(shape, part, wave[index].all(), digit)
+    proof scattered_parts_join(
+      shape,
+      parts,
+      [part],
+      records_of(wave[..index]),
+      wave[index].all(),
+      digit,
+    )
+    parts.push(part)
   }
 
   parts
