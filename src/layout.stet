@@ -69,6 +69,7 @@ pub fn Layout.digit(self, first_bit: Size, bits: DigitBits) -> Digit {
   require first_bit + bits <= @key_bits
 
   // In every record, the digit is just those bits of the key.
+  claim result.bits == bits
   claim every record: List<u8> {
     if record.size == @record_size { result.value(record) == @key_part(record, first_bit, bits) }
   }

@@ -64,6 +64,22 @@ pub proof fn stable_order_is_unique(layout: Layout, a: [Record], b: [Record], in
   ties_settle_the_order(layout, a, b)
 }
 
+// Any record at all is in the output just as often as it's in the input.
+pub proof fn no_record_is_lost_or_made_up(
+  layout: Layout,
+  output: [Record],
+  input: [Record],
+  record: Record,
+) {
+  require has_same_ties(layout, output, input)
+  claim output.count_of(record) == input.count_of(record)
+
+  key = AnyKey { value: layout.key(record) }
+  prove with_key(layout, output, key.value) == with_key(layout, input, key.value)
+  copies_share_a_key(layout, output, record)
+  copies_share_a_key(layout, input, record)
+}
+
 // What a pass has to make of these records: all of its buckets, one after another.
 pub spec fn scattered(records: [Record], digit: Digit) -> [Record] {
   claim result.size == records.size
@@ -145,5 +161,37 @@ pub proof fn pass_extends_order(layout: Layout, records: [Record], digit: Digit,
     with_key(layout, scattered(records, digit), key.value) == with_key(layout, records, key.value)
   } by {
     pass_keeps_tie(layout, records, digit, first_bit, key.value)
+  }
+}
+
+pub spec fn have_same_digit(layout: Layout, records: [Record], first_bit: Int, bits: Int) -> Bool {
+  every record in records {
+    layout.key_part(record, first_bit, bits) == layout.key_part(records[0], first_bit, bits)
+  }
+}
+
+// A digit that's the same all through the input needs no pass, whatever the earlier ones have done.
+pub proof fn fixed_digit_extends_order(
+  layout: Layout,
+  records: [Record],
+  input: [Record],
+  first_bit: Size,
+  bits: Size,
+) {
+  require is_in_order(layout, records, first_bit), has_same_ties(layout, records, input)
+  require have_same_digit(layout, input, first_bit, bits)
+  claim is_in_order(layout, records, first_bit + bits)
+
+  prove every record in records { input.has(record) } by {
+    no_record_is_lost_or_made_up(layout, records, input, record)
+  }
+
+  prove every j in 0..records.size {
+    every i in 0..j {
+      layout.key_part(records[i], 0, first_bit + bits)
+        <= layout.key_part(records[j], 0, first_bit + bits)
+    }
+  } by {
+    layout.higher_bits_decide(records[i], records[j], 0, first_bit, bits)
   }
 }

@@ -147,7 +147,7 @@ pub type Records {
 pub spec fn Records.all(self) -> [Record] {
   opaque
 
-  claim result.size == @count
+  claim result.size == @count and every record in result { record.size == @shape.record_size }
 
   records_before(@shape, @parts, @parts[0].ends.size, 0)
 }
@@ -157,6 +157,7 @@ pub spec fn records_before(shape: PageShape, parts: [Part], bucket: Int, index: 
   require bucket >= 0, 0 <= index <= parts.size
   decreases (bucket, index)
   claim result.size == position_of(parts, bucket, index)
+  claim every record in result { record.size == shape.record_size }
 
   if index == 0 {
     return if bucket == 0 { [] } else { records_before(shape, parts, bucket - 1, parts.size) }

@@ -110,10 +110,25 @@ pub fn choose(profile: Profile, job: Job) -> Plan? uses nothing {
   cheapest_plan(fitting, job.layout.key_bits)
 }
 
-spec fn runs_upward(passes: [Pass], end: Int) -> Bool {
+pub spec fn runs_upward(passes: [Pass], end: Int) -> Bool {
   last = passes.last() else return end == 0
   last.first_bit + last.choice.bits == end
     and runs_upward(passes[..passes.size - 1], last.first_bit)
+}
+
+// How many of the key's bits the first `count` passes cover.
+pub spec fn bits_before(passes: [Pass], count: Int) -> Int {
+  if passes.get(count - 1) is some(last) { last.first_bit + last.choice.bits } else { 0 }
+}
+
+pub proof fn each_pass_follows_on(passes: [Pass], end: Int) {
+  require runs_upward(passes, end)
+  claim bits_before(passes, passes.size) == end
+  claim every index, pass in passes { pass.first_bit == bits_before(passes, index) }
+
+  if passes.last() is some(last) {
+    each_pass_follows_on(passes[..passes.size - 1], last.first_bit)
+  }
 }
 
 // Returns a number of MiB in which the job has a plan: one that takes a bit at a time.

@@ -13,6 +13,14 @@ const pieces_for_each_write = 4
 
 // The plan was made for `count` records, so it fails if the file no longer has that many.
 pub fn read(file: io.File, count: Size, layout: Layout) -> (Records, Survey) {
+  // The survey is of just the records that are returned.
+  claim if succeeds {
+    (records, keys) = result
+    records.shape.record_size == layout.record_size
+      and keys.layout == layout
+      and keys.records == records.all()
+  }
+
   shape = paged.shape_for(layout.record_size)
   size = count * layout.record_size
   step = pages_at_a_time * shape.size()
@@ -22,26 +30,58 @@ pub fn read(file: io.File, count: Size, layout: Layout) -> (Records, Survey) {
     cores.fold(
       starts,
       :in_order,
-      Stretch.empty(layout),
+      Stretch.empty(shape, layout),
       start => read_stretch(file, start, min(start + step, size), shape, layout),
       (edit so_far, take next) => so_far.extend(next),
     )
   })
 
-  Stretch { pages, keys } = take whole
-  (Records.of_pages(shape, count, pages), keys)
+  whole.into_records(shape, count, layout)
 }
 
-data Stretch { pages: List<Page>, keys: Survey }
+// Pages that follow one another in the file, and the survey of their `count` records.
+type Stretch { shape: PageShape, pages: List<Page>, count: Size, keys: Survey }
+  claim @keys.records.size == @count and @shape.holds(@pages, @keys.records)
 
-fn Stretch.empty(layout: Layout) -> Stretch { Stretch { pages: [], keys: survey.of([], layout) } }
-
-fn Stretch.extend(edit self, take next: Stretch) {
-  @pages.append(take next.pages)
-  @keys.extend(take next.keys)
+fn Stretch.empty(shape: PageShape, layout: Layout) -> Stretch {
+  Stretch { shape, pages: [], count: 0, keys: survey.of([], layout) }
 }
 
 // Each page is surveyed at once, while it's in this core's cache.
+fn Stretch.of_page(take page: Page, shape: PageShape, layout: Layout) -> Stretch {
+  require shape.record_size == layout.record_size, page.size <= shape.size()
+
+  spec bytes = page
+  keys = survey.of(page, layout)
+  count = page.size / layout.record_size
+  page.grow_to(shape.size(), 0)
+  proof paged.padded_page_holds_records(shape, page, bytes)
+  Stretch { shape, pages: [page], count, keys }
+}
+
+// Only the file's last page may be partly filled.
+fn Stretch.extend(edit self, take next: Stretch) {
+  require next.shape == @shape, @count == @pages.size * @shape.records
+
+  proof paged.full_pages_join(@shape, @pages, @keys.records, next.pages, next.keys.records)
+  Stretch { pages, count, keys, .. } = take next
+  @pages.append(pages)
+  @count += count
+  @keys.extend(keys)
+}
+
+fn Stretch.into_records(
+  take self,
+  shape: PageShape,
+  count: Size,
+  layout: Layout,
+) -> (Records, Survey) {
+  require @shape == shape, @count == count, @keys.layout == layout
+
+  Stretch { pages, keys, .. } = take self
+  (Records.of_pages(shape, count, pages), keys)
+}
+
 fn read_stretch(
   file: io.File,
   start: Size,
@@ -49,12 +89,10 @@ fn read_stretch(
   shape: PageShape,
   layout: Layout,
 ) -> Stretch {
-  var stretch = Stretch.empty(layout)
+  var stretch = Stretch.empty(shape, layout)
   for at in start..end by shape.size() {
-    var page = file.read_exact(at, min(end - at, shape.size())) else fail file.error(:changed)
-    stretch.keys.extend(survey.of(page, layout))
-    page.grow_to(shape.size(), 0)
-    stretch.pages.push(page)
+    page = file.read_exact(at, min(end - at, shape.size())) else fail file.error(:changed)
+    stretch.extend(Stretch.of_page(page, shape, layout))
   }
 
   stretch

@@ -1,8 +1,8 @@
 // Carries out a plan, and times each of its passes.
 import ./layout { Digit, DigitBits, Layout }
-import ./order { scattered }
+import ./order { has_same_ties, is_in_order, is_stable_sort, scattered }
 import ./paged { PageShape, Part, Records }
-import ./plan { Job, Pass, Plan }
+import ./plan { Job, Pass, Plan, bits_before, each_pass_follows_on, runs_upward }
 import ./scatter { Method }
 import ./survey { Survey }
 import ./waves { Cores, Sharing, Workspace }
@@ -19,17 +19,41 @@ pub fn sort(
   plan: Plan,
   sharing: Sharing,
 ) -> List<Outcome> uses Clock {
+  proved require keys.layout == layout and records.shape.record_size == layout.record_size
+  proved require keys.records == records.all()
+  proved require runs_upward(plan.passes, layout.key_bits)
+
+  // Whatever the plan and the cores, the records end up in the one stable order of their keys.
+  claim is_stable_sort(layout, records.all(), (old records).all())
+  claim records.shape == old records.shape
+
+  spec input = records.all()
+  proof each_pass_follows_on(plan.passes, layout.key_bits)
   needed = plan.passes.filter(pass => not keys.can_skip(pass.first_bit, pass.choice.bits))
   room = room_for(needed, records.shape, records.count, sharing)
   var workspace = Workspace.new(records.shape, room.spare_pages, room.staging_size)
   var outcomes = List<Outcome>()
-  for pass in plan.passes {
-    if keys.can_skip(pass.first_bit, pass.choice.bits) {
+  for index, pass in plan.passes {
+    invariant records.shape == old records.shape
+    invariant is_in_order(
+      layout,
+      records.all(),
+      if keys.is_sorted { layout.key_bits } else { bits_before(plan.passes, index) },
+    )
+    invariant has_same_ties(layout, records.all(), input)
+
+    (first_bit, bits) = (pass.first_bit, pass.choice.bits)
+    if keys.can_skip(first_bit, bits) {
+      proof if not keys.is_sorted {
+        order.fixed_digit_extends_order(layout, records.all(), input, first_bit, bits)
+      }
+
       outcomes.push(Outcome { time: 0s, effect: :already_in_order })
       continue
     }
 
-    digit = layout.digit(pass.first_bit, pass.choice.bits)
+    digit = layout.digit(first_bit, bits)
+    proof order.pass_extends_order(layout, records.all(), digit, first_bit)
     start = Clock.monotonic()
     run_pass(edit records, edit workspace, digit, pass.choice.method, sharing)
     outcomes.push(Outcome { time: Clock.monotonic() - start, effect: :moved })

@@ -2,14 +2,14 @@
 part proofs/survey
 
 import ./layout { DigitBits, Layout, Word }
-import ./order { Record, is_in_order, split }
+import ./order { Record, have_same_digit, is_in_order, split }
 
 // `varying` has a number for each of the key's words, with a 1 for each bit that keys differ in.
 pub type Survey {
   pub readonly layout: Layout,
   pub readonly records: ProofOnly<List<Record>>,
   varying: List<u64>,
-  is_sorted: Bool,
+  pub readonly is_sorted: Bool,
   outer_keys: OuterKeys?,
 }
   claim @varying.size == @layout.word_count()
@@ -102,11 +102,9 @@ pub fn Survey.extend(edit self, take next: Survey) {
 pub fn Survey.can_skip(self, first_bit: Size, bits: DigitBits) -> Bool {
   require first_bit + bits <= @layout.key_bits
 
-  // Either the records are already in order, or they all have the same digit.
-  claim if result {
-    is_in_order(@layout, @records, @layout.key_bits)
-      or have_same_digit(@layout, @records, first_bit, bits)
-  }
+  // Records that are in order need no pass. Otherwise they all have to have the same digit.
+  claim if @is_sorted { result }
+  claim if result and not @is_sorted { have_same_digit(@layout, @records, first_bit, bits) }
 
   if @is_sorted { return true }
   is_fixed = every bit in first_bit..first_bit + bits {
@@ -122,12 +120,6 @@ pub fn Survey.can_skip(self, first_bit: Size, bits: DigitBits) -> Bool {
   }
 
   is_fixed
-}
-
-pub spec fn have_same_digit(layout: Layout, records: [Record], first_bit: Int, bits: Int) -> Bool {
-  every record in records {
-    layout.key_part(record, first_bit, bits) == layout.key_part(records[0], first_bit, bits)
-  }
 }
 
 // Some records, and the words to read their keys by.

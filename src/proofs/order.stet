@@ -170,3 +170,11 @@ pub proof fn record_of_slice(bytes: [u8], size: RecordSize, first: Int, end: Int
   unfold record_at(bytes[first * size..end * size], size, index)
   unfold record_at(bytes, size, first + index)
 }
+
+proof fn copies_share_a_key(layout: Layout, records: [Record], record: Record) {
+  claim with_key(layout, records, layout.key(record)).count_of(record) == records.count_of(record)
+
+  if records.size > 0 {
+    copies_share_a_key(layout, records[..records.size - 1], record)
+  }
+}

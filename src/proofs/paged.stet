@@ -187,3 +187,47 @@ proof fn rest_is_kept(
     shape.record_in(kept.pages, place) == shape.record_in(part.pages, place)
   }
 }
+
+pub proof fn padded_page_holds_records(shape: PageShape, page: Page, bytes: [u8]) {
+  require bytes.is_prefix_of(page), bytes.size <= shape.size()
+  claim shape.holds([page], split(bytes, shape.record_size))
+
+  prove every place, record in split(bytes, shape.record_size) {
+    shape.record_in([page], place) == record
+  } by {
+    prove place * shape.record_size + shape.record_size <= bytes.size and place < shape.records
+    unfold shape.record_in([page], place)
+    unfold record_at(page, shape.record_size, place)
+    unfold record_at(bytes, shape.record_size, place)
+  }
+}
+
+pub proof fn full_pages_join(
+  shape: PageShape,
+  pages: [Page],
+  records: [Record],
+  next_pages: [Page],
+  next_records: [Record],
+) {
+  require shape.holds(pages, records), records.size == pages.size * shape.records
+  require shape.holds(next_pages, next_records)
+  claim shape.holds(pages + next_pages, records + next_records)
+
+  prove every place, record in records + next_records {
+    shape.record_in(pages + next_pages, place) == record
+  } by {
+    quotient_bound(place, shape.records, pages.size)
+    unfold shape.record_in(pages + next_pages, place)
+    if place < records.size {
+      unfold shape.record_in(pages, place)
+    } else {
+      division_is_unique(
+        place - records.size,
+        shape.records,
+        place / shape.records - pages.size,
+        place % shape.records,
+      )
+      unfold shape.record_in(next_pages, place - records.size)
+    }
+  }
+}
