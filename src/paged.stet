@@ -100,7 +100,7 @@ pub type Part {
   pub readonly ends: List<u32>,
   pub readonly released: Size = 0,
 }
-  claim are_ends(@ends)
+  claim are_ends(@ends) and @released <= @pages.size
 
 pub spec fn are_ends(ends: [u32]) -> Bool {
   ends.size > 0 and every j in 0..ends.size {
@@ -119,6 +119,9 @@ pub fn Part.into_pages(take self) -> List<Page> {
   var all = pages
   all.split_off(released)
 }
+
+pub spec fn page_count(parts: [Part]) -> Int { parts.sum(part => part.pages.size) }
+pub spec fn released_count(parts: [Part]) -> Int { parts.sum(part => part.released) }
 
 // The place where a bucket starts. Any bucket after the last starts at the part's end.
 pub spec fn Part.edge(self, bucket: Int) -> Int {
@@ -172,9 +175,16 @@ pub spec fn position_of(parts: [Part], bucket: Int, index: Int) -> Int {
   parts[..index].sum(part => part.edge(bucket + 1)) + parts[index..].sum(part => part.edge(bucket))
 }
 
+// Whether they have just the pages that they fill, and have released none.
+pub spec fn Records.is_whole(self) -> Bool {
+  page_count(@parts) == @shape.pages_for(@count) and released_count(@parts) == 0
+}
+
 // The first `count` records in these pages, in the order that they're in.
 pub fn Records.of_pages(shape: PageShape, count: Size, take pages: List<Page>) -> Records {
+  require pages.size == shape.pages_for(count)
   claim result.shape == shape and result.all() == shape.records_in(pages, 0, count)
+  claim result.parts.size == 1 and result.is_whole()
 
   records = Records.of_parts(shape, [Part.new(pages, [u32(count)])])
   proof {
@@ -192,6 +202,8 @@ pub fn Records.of_parts(shape: PageShape, take parts: List<Part>) -> Records {
 }
 
 pub fn Records.into_pages(take self) -> List<Page> {
+  claim result.size == page_count(@parts) - released_count(@parts)
+
   var pages = List<Page>()
   for part in take @parts { pages.append(part.into_pages()) }
   pages
@@ -290,19 +302,28 @@ pub fn Records.release_before(edit self, position: Size, edit spare: List<Page>)
   // No page is released while it has a record that's still to be read.
   claim @all()[position..] == (old self).all()[position..]
 
+  claim @parts.size == old @parts.size and page_count(@parts) == page_count(old @parts)
+  claim spare.size - released_count(@parts) == old spare.size - released_count(old @parts)
+  claim released_count(@parts) + @parts.size >= @shape.pages_for(position)
+
   cut = @cut_at(position)
   for index, place in cut.places {
     invariant @parts.size == old @parts.size
     invariant every i, part in @parts { is_kept_from(@shape, part, (old @parts)[i], cut.places[i]) }
+    invariant page_count(@parts) == page_count(old @parts)
+    invariant spare.size - released_count(@parts) == old spare.size - released_count(old @parts)
+    invariant every i in 0..index { @parts[i].released >= cut.places[i] / @shape.records }
 
     @parts[index].release_before(@shape, place, edit spare)
   }
 
+  proof each_part_keeps_one_page(@shape, @parts, cut.places)
   proof rest_is_kept(@shape, @parts, old @parts, cut, position, @parts[0].ends.size, 0)
 }
 
 fn Part.release_before(edit self, shape: PageShape, place: Size, edit spare: List<Page>) {
-  claim is_kept_from(shape, self, old self, place)
+  claim is_kept_from(shape, self, old self, place) and @released >= place / shape.records
+  claim spare.size - @released == old spare.size - old @released
 
   while @released < place / shape.records {
     invariant is_kept_from(shape, self, old self, place)

@@ -13,6 +13,8 @@ const pieces_for_each_write = 4
 
 // The plan was made for `count` records, so it fails if the file no longer has that many.
 pub fn read(file: io.File, count: Size, layout: Layout) -> (Records, Survey) {
+  claim if succeeds { result.0.parts.size == 1 and result.0.is_whole() }
+
   // The survey is of just the records that are returned.
   claim if succeeds {
     (records, keys) = result

@@ -1,11 +1,11 @@
 // Carries out a plan, and times each of its passes.
 import ./layout { Digit, DigitBits, Layout }
-import ./order { has_same_ties, is_in_order, is_stable_sort, scattered }
-import ./paged { PageShape, Part, Records }
+import ./order { Record, has_same_ties, is_in_order, is_stable_sort, scattered }
+import ./paged { PageShape, Part, Records, page_count, released_count }
 import ./plan { Job, Pass, Plan, bits_before, each_pass_follows_on, runs_upward }
 import ./scatter { Method }
 import ./survey { Survey }
-import ./waves { Cores, Sharing, Workspace }
+import ./waves { Cores, Sharing, Wave, Workspace, are_scattered, are_waves_of }
 
 pub type Effect = moved | already_in_order
 
@@ -20,7 +20,7 @@ pub fn sort(
   sharing: Sharing,
 ) -> List<Outcome> uses Clock {
   proved require keys.layout == layout and records.shape.record_size == layout.record_size
-  proved require keys.records == records.all()
+  proved require keys.records == records.all(), records.parts.size == 1, records.is_whole()
   proved require runs_upward(plan.passes, layout.key_bits)
 
   // Whatever the plan and the cores, the records end up in the one stable order of their keys.
@@ -34,7 +34,9 @@ pub fn sort(
   var workspace = Workspace.new(records.shape, room.spare_pages, room.staging_size)
   var outcomes = List<Outcome>()
   for index, pass in plan.passes {
-    invariant records.shape == old records.shape
+    invariant records.shape == old records.shape and records.count == old records.count
+    invariant records.is_whole() and records.parts.size <= max(room.parts, 1)
+    invariant workspace.spare.size == room.spare_pages
     invariant is_in_order(
       layout,
       records.all(),
@@ -55,7 +57,10 @@ pub fn sort(
     digit = layout.digit(first_bit, bits)
     proof order.pass_extends_order(layout, records.all(), digit, first_bit)
     start = Clock.monotonic()
-    run_pass(edit records, edit workspace, digit, pass.choice.method, sharing)
+    all_waves = sharing.waves(records.shape, records.count, bits)
+    prove needed.has(pass)
+    prove room.suits(records.shape, records.count, all_waves)
+    run_pass(edit records, edit workspace, all_waves, digit, pass.choice.method)
     outcomes.push(Outcome { time: Clock.monotonic() - start, effect: :moved })
   }
 
@@ -65,55 +70,178 @@ pub fn sort(
 fn run_pass(
   edit records: Records,
   edit workspace: Workspace,
+  all_waves: [Wave],
   digit: Digit,
   method: Method,
-  sharing: Sharing,
 ) {
   require workspace.shape == records.shape
-  claim records.shape == old records.shape and workspace.shape == records.shape
+  proved require are_waves_of(all_waves, records.shape, records.count), records.is_whole()
+  proved require are_enough_pages(
+    workspace.spare.size,
+    records.shape,
+    records.count,
+    records.parts.size,
+    all_waves[0],
+  )
 
   // It keeps every record, and the order of those with equal digits.
   claim records.all() == scattered((old records).all(), digit)
 
+  // It leaves as many pages as it found, both in use and spare, and the same staging space.
+  claim records.is_whole() and workspace.spare.size == old workspace.spare.size
+  claim workspace.staging.size == old workspace.staging.size
+  claim records.shape == old records.shape
+    and records.parts.size == all_waves.sum(wave => wave.parts())
+
   spec input = records.all()
-  spec var done = 0
-  shape = records.shape
-  all_waves = sharing.waves(shape, records.count, digit.bits)
+  spec spare = workspace.spare.size
+  spec var done: Size = 0
   var parts = List<Part>()
   for index, wave in all_waves {
-    invariant records.shape == shape and workspace.shape == shape and records.count == input.size
+    invariant records.shape == old records.shape and records.parts.size == old records.parts.size
+    invariant workspace.staging.size == old workspace.staging.size
     invariant done == if index == 0 { 0 } else { all_waves[index - 1].end() }
-    invariant 0 <= done <= input.size and records.all()[done..] == input[done..]
-    invariant waves.are_scattered(shape, parts, input[..done], digit)
+    invariant parts.size == all_waves[..index].sum(earlier => earlier.parts())
+    invariant have_moved(records, parts, input, digit, done)
+    invariant are_pages_accounted_for(records, parts, workspace, spare, done)
 
-    prove wave.bounds[0] == done and done <= wave.end()
-    prove records.all()[done..wave.end()] == input[done..wave.end()]
-    next = workspace.scatter(waves.count(records, wave, digit), digit, method)
-    proof waves.scattered_parts_join(
-      shape,
-      parts,
-      next,
-      input[..done],
-      input[done..wave.end()],
+    prove wave.bounds[0] == done
+      and wave.bounds[0] <= wave.end() <= records.count
+      and wave.starts_on_pages(records.shape)
+    prove records.shape.pages_for(wave.records()) <= records.shape.pages_for(all_waves[0].records())
+    run_wave(
+      edit records,
+      edit parts,
+      edit workspace,
+      wave,
       digit,
+      method,
+      proof_only(input),
+      proof_only(spare),
     )
-    prove input[..done] + input[done..wave.end()] == input[..wave.end()]
-    parts.append(next)
-    records.release_before(wave.end(), edit workspace.spare)
     spec done = wave.end()
   }
 
-  emptied = replace(edit records, Records.of_parts(shape, parts))
+  emptied = replace(edit records, Records.of_parts(workspace.shape, parts))
   proof waves.parts_need_no_merging(records, input, digit)
   workspace.spare.append(emptied.into_pages())
 }
 
-// What the passes need, besides the pages that the records start in.
-data Room { spare_pages: Size, staging_size: Size, total_size: Int }
+// `input` and `spare` are the records and the number of spare pages that the pass began with.
+fn run_wave(
+  edit records: Records,
+  edit parts: List<Part>,
+  edit workspace: Workspace,
+  wave: Wave,
+  digit: Digit,
+  method: Method,
+  input: ProofOnly<List<Record>>,
+  spare: ProofOnly<Size>,
+) {
+  proved require wave.end() <= records.count, wave.starts_on_pages(records.shape)
+  proved require are_enough_pages(spare, records.shape, records.count, records.parts.size, wave)
+  proved require have_moved(records, parts, input, digit, wave.bounds[0])
+  proved require are_pages_accounted_for(records, parts, workspace, spare, wave.bounds[0])
+  claim have_moved(records, parts, input, digit, wave.end())
+  claim are_pages_accounted_for(records, parts, workspace, spare, wave.end())
+  claim records.shape == old records.shape and records.parts.size == old records.parts.size
+  claim parts.size == old parts.size + wave.parts()
+    and workspace.staging.size == old workspace.staging.size
+
+  // A pass never runs out of spare pages.
+  claim before Workspace.scatter(space, counted, _, _) {
+    waves.pages_needed(space.shape, counted) <= space.spare.size
+  }
+
+  spec (first, end) = (wave.bounds[0], wave.end())
+  proof paged.pages_add_up(records.shape, first, end)
+  prove records.shape.pages_for(end) <= records.shape.pages_for(records.count)
+  prove records.shape.pages_for(wave.records()) <= workspace.spare.size
+  prove records.all()[first..end] == input[first..end] and records.all()[end..] == input[end..]
+  next = workspace.scatter(waves.count(records, wave, digit), digit, method)
+  proof waves.scattered_parts_join(
+    records.shape,
+    parts,
+    next,
+    input[..first],
+    input[first..end],
+    digit,
+  )
+  prove input[..first] + input[first..end] == input[..end]
+  parts.append(next)
+  records.release_before(wave.end(), edit workspace.spare)
+}
+
+// Whether the first `done` of the input's records are in `parts`, and the rest can still be read.
+spec fn have_moved(
+  records: Records,
+  parts: [Part],
+  input: [Record],
+  digit: Digit,
+  done: Size,
+) -> Bool {
+  done <= input.size
+    and records.count == input.size
+    and records.all()[done..] == input[done..]
+    and are_scattered(records.shape, parts, input[..done], digit)
+}
+
+// Whether each page is in `records`, in `parts` or spare, and those that were read have come back.
+spec fn are_pages_accounted_for(
+  records: Records,
+  parts: [Part],
+  workspace: Workspace,
+  spare: Int,
+  done: Size,
+) -> Bool {
+  (shape, released) = (records.shape, released_count(records.parts))
+  workspace.shape == shape
+    and page_count(records.parts) == shape.pages_for(records.count)
+    and page_count(parts) == shape.pages_for(done)
+    and released_count(parts) == 0
+    and workspace.spare.size == spare + released - page_count(parts)
+    and released >= max(page_count(parts) - records.parts.size, 0)
+}
+
+// Whether there are spare pages for this wave, and for one that each of the source's parts holds
+// back, or else for all of the records.
+spec fn are_enough_pages(
+  spare: Int,
+  shape: PageShape,
+  records: Size,
+  parts: Int,
+  wave: Wave,
+) -> Bool {
+  spare >= min(shape.pages_for(wave.records()) + parts, shape.pages_for(records))
+}
+
+// What the passes need, besides the pages that the records start in. None leaves more than `parts`.
+data Room { spare_pages: Size, parts: Size, staging_size: Size, total_size: Int }
+
+spec fn Room.suits(self, shape: PageShape, records: Size, all_waves: [Wave]) -> Bool {
+  all_waves.size > 0
+    and all_waves.sum(wave => wave.parts()) <= @parts
+    and are_enough_pages(@spare_pages, shape, records, @parts, all_waves[0])
+}
 
 fn room_for(passes: [Pass], shape: PageShape, records: Size, sharing: Sharing) -> Room {
+  claim passes.is_empty() or result.parts > 0
+  claim every pass in passes {
+    if sharing.waves(shape, records, pass.choice.bits) returns all_waves {
+      result.suits(shape, records, all_waves)
+    }
+  }
+
   var wave_pages = 0, parts = 0, staging_size = 0, widest: DigitBits = 1, table_size = 0
-  for pass in passes {
+  for index, pass in passes {
+    invariant index == 0 or parts > 0
+    invariant every earlier in passes[..index] {
+      if sharing.waves(shape, records, earlier.choice.bits) returns its_waves {
+        its_waves.sum(wave => wave.parts()) <= parts
+          and shape.pages_for(its_waves[0].records()) <= wave_pages
+      }
+    }
+
     choice = pass.choice
     all_waves = sharing.waves(shape, records, choice.bits)
     part_count = all_waves.sum(wave => wave.parts())
@@ -132,6 +260,7 @@ fn room_for(passes: [Pass], shape: PageShape, records: Size, sharing: Sharing) -
   bookkeeping = 2 * table_size + sharing.cores * waves.core_memory(widest)
   Room {
     spare_pages,
+    parts,
     staging_size,
     total_size: spare_pages * shape.footprint() + staging_size + bookkeeping,
   }

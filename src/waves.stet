@@ -5,7 +5,7 @@ part proofs/waves
 import parallel
 import ./layout { Digit, DigitBits, RecordSize }
 import ./order { Record, bucket_start, in_bucket, scattered, split_runs }
-import ./paged { Page, PageShape, Part, Records, resident_buffer }
+import ./paged { Page, PageShape, Part, Records, page_count, released_count, resident_buffer }
 import ./scatter { Method }
 
 // Small parts are quicker to write, but the next pass pays for each bucket of each part. So parts
@@ -21,23 +21,17 @@ const usual_most_parts = 1024
 
 // The positions at which a wave's parts start, and then the one where the last of them ends.
 pub data Wave { bounds: List<Size> }
-  where bounds.size >= 2, every i in 1..bounds.size { bounds[i - 1] <= bounds[i] }
+  where bounds.size >= 2,
+    bounds[0] <= bounds[bounds.size - 1],
+    every i in 1..bounds.size { bounds[i - 1] <= bounds[i] }
 
 pub fn Wave.parts(self) -> Size { @bounds.size - 1 }
 pub fn Wave.end(self) -> Size { @bounds[@parts()] }
-pub fn Wave.records(self) -> Int { @end() - @bounds[0] }
+pub fn Wave.records(self) -> Size { @end() - @bounds[0] }
 
 // The parts are whole pages, and all but the last have the same size. No records make one part.
 pub fn Sharing.waves(self, shape: PageShape, records: Size, bits: DigitBits) -> List<Wave> {
-  // Each record is in exactly one wave, and they're taken in order.
-  claim result.size > 0 and result[0].bounds[0] == 0 and result[result.size - 1].end() == records
-  claim every i in 1..result.size { result[i].bounds[0] == result[i - 1].end() }
-  claim every wave in result { wave.end() <= records and wave.starts_on_pages(shape) }
-
-  // Room for the first wave is room for any of them.
-  claim every wave in result {
-    wave.parts() <= result[0].parts() <= @cores and wave.records() <= result[0].records()
-  }
+  claim are_waves_of(result, shape, records) and result[0].parts() <= @cores
 
   if records == 0 { return [Wave { bounds: [0, 0] }] }
 
@@ -63,6 +57,18 @@ pub fn Sharing.waves(self, shape: PageShape, records: Size, bits: DigitBits) -> 
   }
 
   waves
+}
+
+// Whether the waves take each record once, in order, and none needs more room than the first.
+pub spec fn are_waves_of(waves: [Wave], shape: PageShape, records: Int) -> Bool {
+  waves.size > 0
+    and waves[0].bounds[0] == 0
+    and waves[waves.size - 1].end() == records
+    and (every i in 1..waves.size { waves[i].bounds[0] == waves[i - 1].end() })
+    and (every wave in waves { wave.end() <= records and wave.starts_on_pages(shape) })
+    and every wave in waves {
+      wave.parts() <= waves[0].parts() and wave.records() <= waves[0].records()
+    }
 }
 
 pub spec fn Wave.starts_on_pages(self, shape: PageShape) -> Bool {
@@ -120,17 +126,27 @@ pub type Counted {
 
 pub fn count(source: Records, wave: Wave, digit: Digit) -> List<Counted> {
   claim records_of(result) == source.all()[wave.bounds[0]..wave.end()]
+  claim result.size == wave.parts()
+  claim if wave.starts_on_pages(source.shape) {
+    pages_needed(source.shape, result)
+      == source.shape.pages_for(wave.end()) - source.shape.pages_for(wave.bounds[0])
+  }
 
   parts = parallel.filled_by(wave.parts(), index => {
     count_part(source, wave.bounds[index], wave.bounds[index + 1], digit)
   })
 
   proof parts_make_wave(parts, source.all(), wave.bounds)
+  proof if wave.starts_on_pages(source.shape) {
+    parts_waste_no_page(source.shape, parts, wave.bounds)
+  }
+
   parts
 }
 
 fn count_part(source: Records, first: Size, end: Size, digit: Digit) -> Counted {
   claim first <= end <= source.count and result.all() == source.all()[first..end]
+  claim result.records == end - first
 
   record_size = source.shape.record_size
   runs = source.runs(first, end)
@@ -142,6 +158,10 @@ fn count_part(source: Records, first: Size, end: Size, digit: Digit) -> Counted 
 pub spec fn Counted.all(self) -> [Record] { split_runs(@runs, @record_size) }
 
 pub spec fn records_of(wave: [Counted]) -> [Record] { wave.flat_map(part => part.all()) }
+
+pub spec fn pages_needed(shape: PageShape, wave: [Counted]) -> Int {
+  wave.sum(part => shape.pages_for(part.records))
+}
 
 // Returns where each bucket ends.
 fn Counted.move_to(
@@ -198,7 +218,11 @@ spec fn across_parts(shape: PageShape, parts: [Part], bucket: Int) -> [Record] {
 }
 
 // The pages and the staging buffers that passes write to.
-pub type Workspace { pub readonly shape: PageShape, pub spare: List<Page>, staging: List<u8> }
+pub type Workspace {
+  pub readonly shape: PageShape,
+  pub spare: List<Page>,
+  pub readonly staging: List<u8>,
+}
 
 pub fn Workspace.new(shape: PageShape, spare_pages: Size, staging_size: Size) -> Workspace {
   Workspace {
@@ -216,9 +240,19 @@ pub fn Workspace.scatter(edit self, wave: [Counted], digit: Digit, method: Metho
 
   claim @shape == old @shape and are_scattered(@shape, result, records_of(wave), digit)
 
+  // The parts' pages all come from the spare ones.
+  claim result.size == wave.size
+    and page_count(result) == pages_needed(@shape, wave)
+    and released_count(result) == 0
+  claim @spare.size == old @spare.size - page_count(result) and @staging.size == old @staging.size
+
   shape = @shape
   var targets = List<List<Page>>()
-  for part in wave {
+  for index, part in wave {
+    invariant targets.size == index
+      and @spare.size == old @spare.size - pages_needed(shape, wave[..index])
+    invariant every i, pages in targets { pages.size == shape.pages_for(wave[i].records) }
+
     targets.push(@spare.split_off(@spare.size - shape.pages_for(part.records)))
   }
 
@@ -226,6 +260,8 @@ pub fn Workspace.scatter(edit self, wave: [Counted], digit: Digit, method: Metho
   staging_size = staging_for_each_core(shape.record_size, digit.bits, method)
   edit staging = @staging[..]
   parallel.each_index(wave.size, index => {
+    invariant targets.size == wave.size
+      and every i, pages in targets { pages.size == shape.pages_for(wave[i].records) }
     invariant every i in 0..index { paged.are_ends(cursors[i]) }
     invariant every i in 0..index {
       is_scattered(shape, targets[i], cursors[i], wave[i].all(), digit)
@@ -244,6 +280,9 @@ pub fn Workspace.scatter(edit self, wave: [Counted], digit: Digit, method: Metho
   for index, pages in take targets {
     invariant cursors.size == wave.size and every i in index..wave.size { cursors[i] == ends[i] }
     invariant are_scattered(shape, parts, records_of(wave[..index]), digit)
+    invariant parts.size == index
+      and page_count(parts) == pages_needed(shape, wave[..index])
+      and released_count(parts) == 0
 
     part = Part.new(pages, replace(edit cursors[index], []))
     proof one_part_is_scattered(shape, part, wave[index].all(), digit)

@@ -231,3 +231,19 @@ pub proof fn full_pages_join(
     }
   }
 }
+
+proof fn each_part_keeps_one_page(shape: PageShape, parts: [Part], places: [Size]) {
+  require places.size == parts.size,
+    every i, part in parts { part.released >= places[i] / shape.records }
+  claim (released_count(parts) + parts.size) * shape.records >= places.sum()
+
+  if parts.size == 0 { return }
+  last = parts.size - 1
+  each_part_keeps_one_page(shape, parts[..last], places[..last])
+  prove (parts[last].released + 1) * shape.records >= places[last]
+}
+
+pub proof fn pages_add_up(shape: PageShape, first: Size, end: Size) {
+  require first <= end, first % shape.records == 0
+  claim shape.pages_for(end) == shape.pages_for(first) + shape.pages_for(end - first)
+}

@@ -13,6 +13,20 @@ proof fn parts_make_wave(parts: [Counted], all: [Record], bounds: [Size]) {
   if parts.size > 0 { parts_make_wave(parts[..parts.size - 1], all, bounds) }
 }
 
+proof fn parts_waste_no_page(shape: PageShape, parts: [Counted], bounds: [Size]) {
+  require parts.size < bounds.size
+  require every i, part in parts {
+    bounds[i] % shape.records == 0 and part.records == bounds[i + 1] - bounds[i]
+  }
+
+  claim pages_needed(shape, parts)
+    == shape.pages_for(bounds[parts.size]) - shape.pages_for(bounds[0])
+
+  if parts.size == 0 { return }
+  parts_waste_no_page(shape, parts[..parts.size - 1], bounds)
+  paged.pages_add_up(shape, bounds[parts.size - 1], bounds[parts.size])
+}
+
 proof fn one_part_is_scattered(shape: PageShape, part: Part, records: [Record], digit: Digit) {
   require is_scattered(shape, part.pages, part.ends, records, digit)
   claim are_scattered(shape, [part], records, digit)
