@@ -44,7 +44,7 @@ pub fn block_size(record_size: RecordSize, method: Method) -> Size {
 
 // Whether each cursor is at its bucket's next free place, once `done` of the records have moved.
 pub spec fn are_cursors(cursors: [u32], records: [Record], digit: Digit, done: Int) -> Bool {
-  0 <= done <= records.size
+  0 <= done <= records.size <= Int.max_value()
     and cursors.size == 1 << digit.bits
     and every bucket, cursor in cursors {
       cursor
@@ -60,6 +60,7 @@ pub simd fn find_starts(
   digit: Digit,
 ) {
   require cursors.size == 1 << digit.bits
+  proved require split_runs(source, record_size).size <= Int.max_value()
   claim are_cursors(cursors, split_runs(source, record_size), digit, 0)
   claim never allocates
 
@@ -77,6 +78,7 @@ pub simd fn find_starts(
 }
 
 inline fn count_buckets(source: [[u8]], edit counts: [u32], record_size: RecordSize, digit: Digit) {
+  proved require split_runs(source, record_size).size <= Int.max_value()
   claim every bucket, count in counts {
     count == in_bucket(split_runs(source, record_size), digit, bucket).size
   }
@@ -212,7 +214,9 @@ inline fn stage(
     place = advance(edit cursors, bucket)
     slot = place & last_slot
     block_start = bucket * block_bytes
-    _ = write_at(edit staging, block_start + slot * record_size, record)
+    slot_start = block_start + slot * record_size
+    copy_bytes(edit staging[slot_start..slot_start + record_size], record)
+    prove is_spliced(staging, before.staging, slot_start, record)
     if slot == last_slot {
       block = staging[block_start..block_start + block_bytes]
       proof block_is_in_one_page(place - last_slot, block_records, shape.records)
@@ -288,8 +292,11 @@ inline fn write_and_prefetch(edit target: [Page], shape: PageShape, place: Size,
 
   (index, slot) = shape.locate(u32(place))
   edit page = target[index][..]
-  end = write_at(edit page, slot * shape.record_size, bytes)
+  at = slot * shape.record_size
+  end = at + bytes.size
+  copy_bytes(edit page[at..end], bytes)
   for ahead in 0..bytes.size by cache_line { page.prefetch(end + ahead + cache_line - 1) }
+  prove is_spliced(target[index], (old target)[index], at, bytes)
   prove every count in 1..=shape.records - slot {
     if bytes.size == count * shape.record_size {
       is_written(shape, target, old target, place, count, bytes)
@@ -315,15 +322,6 @@ spec fn is_written(
         shape.record_in(before, place)
       }
   }
-}
-
-// Returns where the bytes end.
-inline fn write_at(edit to: [u8], at: Int, bytes: [u8]) -> Int {
-  claim is_spliced(to, old to, at, bytes)
-
-  end = at + bytes.size
-  copy_bytes(edit to[at..end], bytes)
-  end
 }
 
 spec fn is_spliced(after: [u8], before: [u8], at: Int, bytes: [u8]) -> Bool {
@@ -368,8 +366,11 @@ inline fn advance(edit cursors: [u32], bucket: Int) -> Int {
   place
 }
 
-// `visit` also gets the number of records that came before, for its invariants to use.
+// `visit` also gets the number of records that came before, for its invariants to use. That can't
+// wrap, but a plain `+` would keep a guard, which made a pass about a tenth slower.
 inline fn for_each_record(runs: [[u8]], record_size: RecordSize, visit: fn(Int, [u8])) {
+  proved require split_runs(runs, record_size).size <= Int.max_value()
+
   var done = 0
   for index, run in runs {
     invariant done == split_runs(runs[..index], record_size).size
@@ -381,11 +382,12 @@ inline fn for_each_record(runs: [[u8]], record_size: RecordSize, visit: fn(Int, 
 
       for line in 0..min(record_size, 256) by cache_line { run.prefetch(at + read_ahead + line) }
       proof record_of_run(runs, record_size, index, done - first)
+      prove 0 <= done < Int.max_value() and done +% 1 == done + 1
       visit(done, run[at..at + record_size])
       at += record_size
-      done += 1
+      done = done +% 1
     }
 
-    prove done - first == split(run, record_size).size
+    proof division_is_unique(run.size, record_size, done - first, run.size - at)
   }
 }
