@@ -7,6 +7,7 @@ import unix { Machine }
 import ./layout { Layout, RecordSize }
 import ./measure
 import ./options { Command, JobOptions, Measure, Show }
+import ./order { is_stable_sort }
 import ./plan { Job, Plan }
 import ./profile { Profile }
 import ./record_file
@@ -18,6 +19,9 @@ const default_measured_size = 64 << 20
 
 // Each case holds the message for the user.
 type Failure = too_little_memory(Text) | bad_input(Text) | write_failed(Text)
+
+// Files are only written by the calls that replace them whole.
+claim never uses files except [files.read, io.save, io.save_with]
 
 fn main() -> u8 {
   command = cli.read<Command>("scatter") catch e { return cli.report(e) }
@@ -81,6 +85,16 @@ fn run_plan(profile_path: Path, input: Path, options: JobOptions) -> Text {
 
 // The output may be the input, since a save replaces a file whole or not at all.
 fn run_sort(profile_path: Path, input: Path, output: Path, options: JobOptions) -> Text {
+  // It only saves the records that it read, in the stable order of the key that the options name.
+  claim before record_file.save(_, sorted) {
+    any record_file.read(_, _, layout) returned loaded {
+      is_layout_of(layout, options) and is_stable_sort(layout, sorted.all(), loaded.0.all())
+    }
+  }
+
+  // It doesn't report success unless they've been saved.
+  claim if succeeds { record_file.save(path: output) returned _ }
+
   (file, size) = open_input(input)
   (job, chosen) = plan_job(read_profile(profile_path), size, options)
   is_profile = io.is_same_file(profile_path, output) catch e { fail Failure.write_failed("{e}") }
@@ -104,6 +118,16 @@ fn run_sort(profile_path: Path, input: Path, output: Path, options: JobOptions) 
 
 // Nothing about the machine as it is now comes in here, so a profile always gives the same plan.
 fn plan_job(saved: Profile, input_size: Size, options: JobOptions) -> (Job, Plan) uses nothing {
+  // The job is the one that was asked for, and the plan is the planner's choice for it.
+  claim if succeeds {
+    (job, chosen) = result
+    is_layout_of(job.layout, options)
+      and job.records * options.record == input_size
+      and job.memory == (options.memory?.bytes else saved.available_memory)
+      and saved.record_size == options.record
+      and plan.choose(saved, job) == chosen
+  }
+
   if saved.record_size != options.record {
     sizes = "{saved.record_size} bytes, not {options.record}"
     fail Failure.bad_input("the profile was measured with records of {sizes}")
@@ -124,6 +148,13 @@ fn plan_job(saved: Profile, input_size: Size, options: JobOptions) -> (Job, Plan
   }
 
   (job, chosen)
+}
+
+spec fn is_layout_of(layout: Layout, options: JobOptions) -> Bool {
+  layout.record_size == options.record
+    and layout.key_offset == options.key_offset
+    and layout.key_bits == options.key_bits
+    and (layout.byte_order is :big) == options.big_endian
 }
 
 fn records_in_input(size: Size, record_size: RecordSize) -> RecordCount {

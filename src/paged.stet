@@ -286,11 +286,25 @@ inline fn PageShape.run_at(self, pages: [Page], place: Size, stop: Size) -> ([u8
 
 // Fills `target` with records, from position `first` on.
 pub fn Records.copy_to(self, edit target: [u8], first: Size) {
+  spec end = first + old target.size / @shape.record_size
+  claim end <= @count and split(target, @shape.record_size) == @all()[first..end]
+
+  spec size = @shape.record_size
+  runs = @runs(first, first + target.size / @shape.record_size)
   var at = 0
-  for run in @runs(first, first + target.size / @shape.record_size) {
+  for index, run in runs {
+    invariant 0 <= at <= target.size and at % size == 0
+    invariant split(target[..at], size) == split_runs(runs[..index], size)
+
+    spec before = target[..at]
     target[at..at + run.size].copy_from(run)
     at += run.size
+    prove target[..at] == before + run
+    proof order.whole_records_join(before, run, size)
   }
+
+  prove target == target[..at] + target[at..]
+  proof order.whole_records_join(target[..at], target[at..], size)
 }
 
 // Moves to `spare` the pages that are full of records from before `position`, which can't be read

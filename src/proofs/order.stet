@@ -178,3 +178,21 @@ proof fn copies_share_a_key(layout: Layout, records: [Record], record: Record) {
     copies_share_a_key(layout, records[..records.size - 1], record)
   }
 }
+
+pub proof fn whole_records_join(a: [u8], b: [u8], size: RecordSize) {
+  require a.size % size == 0
+  claim (a + b).size % size == b.size % size
+  claim split(a + b, size) == split(a, size) + split(b, size)
+
+  count = a.size / size
+  division_is_unique(a.size + b.size, size, count + b.size / size, b.size % size)
+  prove every index in 0..count + b.size / size {
+    record_at(a + b, size, index)
+      == if index < count { record_at(a, size, index) } else { record_at(b, size, index - count) }
+  } by {
+    scaling_keeps_order(index, count, size)
+    unfold record_at(a + b, size, index)
+    unfold record_at(a, size, index)
+    unfold record_at(b, size, index - count)
+  }
+}

@@ -1,0 +1,35 @@
+import random
+import system { FakeDisk }
+
+with Fs, Disk, FileInfo, FileControl = FakeDisk.new()
+
+fn by_first_byte(record_size: Int) -> Layout {
+  Layout { record_size, key_offset: 0, key_bits: 8, byte_order: :little }
+}
+
+test "a file is read and saved unchanged, if it ends at or beside a seam" {
+  record_size = each(4096, 5000, 65_536)
+  page = paged.shape_for(record_size).records
+  piece = saved_piece_size / record_size
+  count = each(page, pages_at_a_time * page, piece, pieces_for_each_write * piece) + each(-1, 0, 1)
+  var rng = random.new(count)
+
+  // A prime length, so that no two records or pages are alike.
+  pattern = rng.bytes(1009)
+  size = count * record_size
+  bytes = copy pattern.repeat(size.ceil_div(pattern.size))[..size]
+  io.save("in", bytes)
+
+  (records, _) = read(io.open("in"), count, by_first_byte(record_size))
+  expect concat(records.runs(0, records.count)) == bytes
+  save("out", records)
+  expect io.read("out") == bytes
+}
+
+test "a file that has grown or shrunk since it was planned for is refused" {
+  io.save("in", "1pig2cow")
+  expect read(io.open("in"), each(0, 1, 3), by_first_byte(4)) fails io.Error {
+    reason: :changed,
+    ..,
+  }
+}
