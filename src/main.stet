@@ -8,6 +8,7 @@ import ./layout { Layout, RecordSize }
 import ./measure
 import ./options { Command, JobOptions, Measure, Show }
 import ./order { is_stable_sort }
+import ./paged
 import ./plan { Job, Plan }
 import ./profile { Profile }
 import ./record_file
@@ -199,9 +200,8 @@ fn open_input(path: Path) -> (io.File, Size) {
   }
 }
 
-// Huge pages make a pass quicker, but each core then takes its memory 2 MiB at a time.
 fn use_huge_pages_for(data_size: Size) {
-  if data_size >= 32 << 20 { cores.use_huge_pages() }
+  if paged.suits_huge_pages(data_size) { cores.use_huge_pages() }
 }
 
 data Abandoned {}

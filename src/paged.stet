@@ -93,6 +93,14 @@ pub fn resident_buffer(size: Size) -> List<u8> {
 
 const huge_page_size = 2 << 20
 
+// Huge pages make a pass quicker, but each core then takes its memory 2 MiB at a time.
+pub fn suits_huge_pages(data_size: Size) -> Bool { data_size >= 32 << 20 }
+
+// What they may waste: one for each core, and one each for the staging and saving buffers.
+pub fn huge_page_waste(data_size: Size, cores: Size) -> Size {
+  if suits_huge_pages(data_size) { (cores + 2) * huge_page_size } else { 0 }
+}
+
 // A stretch of records that was scattered by itself. `ends` has the place where each bucket ends.
 // The first `released` of its pages have been taken away.
 pub type Part {

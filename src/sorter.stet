@@ -224,6 +224,9 @@ spec fn Room.suits(self, shape: PageShape, records: Size, all_waves: [Wave]) -> 
     and are_enough_pages(@spare_pages, shape, records, @parts, all_waves[0])
 }
 
+// A run is a slice, in a list that may have room for twice as many.
+const run_size = 32
+
 fn room_for(passes: [Pass], shape: PageShape, records: Size, sharing: Sharing) -> Room {
   claim passes.is_empty() or result.parts > 0
   claim every pass in passes {
@@ -233,6 +236,7 @@ fn room_for(passes: [Pass], shape: PageShape, records: Size, sharing: Sharing) -
   }
 
   var wave_pages = 0, parts = 0, staging_size = 0, widest: DigitBits = 1, table_size = 0
+  var extra_runs = 0
   for index, pass in passes {
     invariant index == 0 or parts > 0
     invariant every earlier in passes[..index] {
@@ -251,18 +255,24 @@ fn room_for(passes: [Pass], shape: PageShape, records: Size, sharing: Sharing) -
     staging_size = max(staging_size, all_waves[0].parts() * for_each_core)
     widest = max(widest, choice.bits)
     table_size = max(table_size, part_count * scatter.cursors_size(choice.bits))
+
+    // `core_memory` allows for a run from each bucket. But if most records are in one bucket, a
+    // single wave of the next pass reads all of the others, from every part.
+    extra_runs = max(extra_runs, (part_count - all_waves[0].parts()) << choice.bits)
   }
 
   // A wave's pages come back after it, apart from one in each part that's only partly read.
   spare_pages = min(wave_pages + parts, shape.pages_for(records))
 
   // A pass reads the tables of the one before it while it makes its own.
-  bookkeeping = 2 * table_size + sharing.cores * waves.core_memory(widest)
+  bookkeeping =
+    2 * table_size + sharing.cores * waves.core_memory(widest) + min(extra_runs, records) * run_size
+  waste = paged.huge_page_waste(records * shape.record_size, sharing.cores)
   Room {
     spare_pages,
     parts,
     staging_size,
-    total_size: spare_pages * shape.footprint() + staging_size + bookkeeping,
+    total_size: spare_pages * shape.footprint() + staging_size + bookkeeping + waste,
   }
 }
 
@@ -272,12 +282,20 @@ const fixed_memory = 4 << 20
 // A plan's memory is counted for one core and two copies of the file. More cores join in as far as
 // they fit in what that leaves over.
 pub fn sharing_for(job: Job, plan: Plan, available_cores: Cores) -> Sharing {
-  shape = paged.shape_for(job.layout.record_size)
-  budget = plan.memory(job) - fixed_memory - shape.pages_for(job.records) * shape.footprint()
+  claim result.cores <= available_cores
+  claim result.cores == 1 or memory_used(job, plan, result) <= plan.memory(job)
+
   for cores in reverse 2..=available_cores {
     sharing = Sharing { cores }
-    if room_for(plan.passes, shape, job.records, sharing).total_size <= budget { return sharing }
+    if memory_used(job, plan, sharing) <= plan.memory(job) { return sharing }
   }
 
   Sharing { cores: 1 }
+}
+
+// The allowances in this were found by measuring, and test/memory.py holds the process to them.
+fn memory_used(job: Job, plan: Plan, sharing: Sharing) -> Int {
+  shape = paged.shape_for(job.layout.record_size)
+  room = room_for(plan.passes, shape, job.records, sharing)
+  fixed_memory + shape.pages_for(job.records) * shape.footprint() + room.total_size
 }

@@ -100,3 +100,9 @@ test "cores join in only as far as they fit in the plan's memory" {
   expect cores_for(1 << 17, 16, :staged(128)) == 1
   expect cores_for(1 << 26, 16, :staged(128)) == 4
 }
+
+test "each core is charged for a huge page, once the file is large enough to use them" {
+  expect cores_for((32 << 17) - 1, 12, :direct) == 4
+  expect cores_for(32 << 17, 12, :direct) == 3
+  expect cores_for(48 << 17, 12, :direct) == 4
+}

@@ -1,0 +1,75 @@
+#!/usr/bin/env python3
+"""Sorts files with the built program, $PROGRAM, in the least --memory that their plans allow, and
+checks that the whole process stays within it."""
+import json
+import os
+import random
+import shutil
+import subprocess
+import sys
+from pathlib import Path
+
+MIB = 1 << 20
+
+
+def random_keys(size):
+    return random.Random(size).randbytes(size)
+
+
+def mostly_zeros(size):
+    """One bucket has most of the records, so a few parts read a short run from all the others."""
+    rng = random.Random(size)
+    return b"".join(rng.randbytes(512) + bytes(3584) for _ in range(0, size, 4096))[:size]
+
+
+def profile_that_favors(record_size, bits, block_records):
+    method = {"staged": block_records} if block_records else "direct"
+    return {
+        "record_size": record_size,
+        "available_memory": 0,
+        "record_counts": [0, 1],
+        "timings": [
+            {"bits": 1, "method": "direct", "nanoseconds": [9, 9]},
+            {"bits": bits, "method": method, "nanoseconds": [1, 1]},
+        ],
+    }
+
+
+def check(mebibytes, record_size, bits, block_records=0, passes=4, keys=random_keys):
+    size = int(mebibytes * MIB) // record_size * record_size
+    Path("in").write_bytes(keys(size))
+    Path("profile").write_text(json.dumps(profile_that_favors(record_size, bits, block_records)))
+
+    # The README's count.
+    memory = 12 * MIB + 2 * size + ((4 + block_records * record_size) << bits)
+    job = f"--record {record_size} --key-bits {passes * bits} --memory {memory}".split()
+    command = ["time", "-f", "%M", os.environ["PROGRAM"], "sort", "profile", "in", "out", *job]
+    for cores in ["1", "4", "16"]:
+        env = {**os.environ, "STET_CORES": cores}
+        run = subprocess.run(command, env=env, check=True, capture_output=True, text=True)
+        assert run.stdout.count(f" {1 << bits:,}  ") == passes, run.stdout
+        peak = int(run.stderr) << 10
+        assert peak <= memory, f"{cores} cores took {peak / MIB:.1f} MiB:\n{run.stdout}"
+
+
+if not shutil.which("time"):
+    Path(os.environ["SKIP_FILE"]).write_text("it needs GNU time")
+    sys.exit()
+
+check(0.07, 8, 8)
+check(8, 8, 16, 128)
+check(16, 100, 14)
+check(24, 512, 14, 2)
+check(33, 8, 16, 8)
+
+# Memory that a pass didn't give back would add up here.
+check(4, 512, 11, passes=372)
+
+# These went over, when cores were counted without their huge pages and their runs.
+check(32.1, 8, 12)
+check(36, 32_768, 12, passes=12)
+check(48, 8, 16, 8)
+check(64, 100, 14, 8)
+check(64, 32_769, 8)
+check(128, 4, 16, passes=2, keys=mostly_zeros)
+check(128, 8, 14, 32, keys=mostly_zeros)
