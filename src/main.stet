@@ -56,7 +56,6 @@ fn run_measure(path: Path, options: Measure) -> Text {
   records = records_in_size(options.size?.bytes else default_measured_size, options.record)
   available = available_memory()
   check_can_save(path)
-  use_huge_pages_for(records * options.record)
   measured = measure.measure(options.record, records, available, cores.count(), round => {
     io.print_error("measuring, round {round} of {measure.rounds}")
   }) catch e {
@@ -106,8 +105,7 @@ fn run_sort(profile_path: Path, input: Path, output: Path, options: JobOptions) 
   check_can_save(output)
 
   sharing = sorter.sharing_for(job, chosen, cores.count())
-  cores.at_most(sharing.cores)
-  use_huge_pages_for(size)
+  paged.set_up_memory(size, sharing.cores)
   var (records, keys) = record_file.read(file, job.records, job.layout) catch e {
     fail Failure.bad_input("{e}")
   }
@@ -198,10 +196,6 @@ fn open_input(path: Path) -> (io.File, Size) {
   } catch e {
     fail Failure.bad_input("{e}")
   }
-}
-
-fn use_huge_pages_for(data_size: Size) {
-  if paged.suits_huge_pages(data_size) { cores.use_huge_pages() }
 }
 
 data Abandoned {}

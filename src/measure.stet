@@ -3,7 +3,7 @@ import parallel
 import random
 import ./layout { Digit, DigitBits, Layout, RecordSize, max_digit_bits }
 import ./paged { Page, PageShape, Part, Records }
-import ./plan { memory_needed }
+import ./plan { memory_needed, program_memory }
 import ./profile { Nanoseconds, Profile, Timing }
 import ./scatter { Method, RecordCount }
 import ./waves { Cores, Sharing, Wave, Workspace }
@@ -39,9 +39,11 @@ pub fn measure(
   if needed > available_memory { fail TooLittleMemory { needed } }
   kinds.retain(kind => memory_needed(record_size, records, kind.scratch_size) <= available_memory)
 
+  (cores, scratch_memory) =
+    share_memory(record_size, records, kinds, available_memory, available_cores)
+  paged.set_up_memory(records * record_size, cores)
   record_counts = counts_up_to(records, record_size)
-  fan_outs =
-    fan_outs_of(kinds, available_memory - memory_needed(record_size, records, 0), available_cores)
+  fan_outs = fan_outs_of(kinds, scratch_memory, cores)
   var bench = Bench.new(record_size, record_counts, fan_outs)
   var samples = List.filled(kinds.size, List.filled(record_counts.size, List<Nanoseconds>()))
   for round in 1..=rounds {
@@ -78,6 +80,28 @@ fn every_kind(record_size: RecordSize) -> List<PassKind> {
   kinds
 }
 
+// Returns how many cores to use, and the memory that they leave for scratch space. They're all
+// running while the hungriest pass has its space, even if that's only enough for one of them.
+fn share_memory(
+  record_size: RecordSize,
+  records: RecordCount,
+  kinds: [PassKind],
+  available_memory: Size,
+  available_cores: Cores,
+) -> (Cores, Size) {
+  shape = paged.shape_for(record_size)
+  pages_memory = 2 * shape.pages_for(records) * shape.footprint()
+  hungriest = kinds.map(kind => kind.scratch_size).max() else panic("the first kind fits")
+  for cores in reverse 2..=available_cores {
+    cores_memory = cores * waves.core_memory(widest_digit(record_size))
+      + paged.huge_page_waste(records * record_size, cores)
+    left = available_memory - program_memory - pages_memory - cores_memory
+    if left >= hungriest { return (cores, left) }
+  }
+
+  (1, hungriest)
+}
+
 // The kinds of pass that have the same number of bits. `rows` are their places in the profile.
 data FanOut { bits: DigitBits, rows: List<Int>, methods: List<Method>, sharing: Sharing }
 
@@ -86,7 +110,7 @@ fn fan_outs_of(kinds: [PassKind], spare_memory: Size, available_cores: Cores) ->
   all_rows = List.filled_by(kinds.size, row => row)
   all_rows.group_by(row => kinds[row].bits).map((bits, rows) => {
     scratch_size = rows.map(row => kinds[row].scratch_size).max() else panic("no group is empty")
-    cores = (spare_memory / (scratch_size + waves.core_memory(bits))).clamp(1, available_cores)
+    cores = (spare_memory / scratch_size).clamp(1, available_cores)
     FanOut { bits, rows, methods: rows.map(row => kinds[row].method), sharing: Sharing { cores } }
   })
 }

@@ -1,5 +1,4 @@
 import clock { FakeClock }
-import ./plan { program_memory }
 
 test "staging blocks hold a power of two of whole records" {
   expect methods_for(1) == [:direct, :staged(64), :staged(256), :staged(1024)]
@@ -39,6 +38,12 @@ test "a fan-out is measured on as many cores as have room" {
   fan_outs = fan_outs_of(every_kind(8), 140 << 20, 4)
   expect fan_outs[13..].map(fan_out => (fan_out.bits, fan_out.sharing.cores))
     == [(14, 4), (15, 4), (16, 2)]
+}
+
+test "cores leave room for the hungriest pass" {
+  kinds = every_kind(8)
+  expect [205, 220, 225, 231].map(mib => share_memory(8, 8 << 20, kinds, mib << 20, 4).0)
+    == [1, 2, 3, 4]
 }
 
 test "a record may be larger than the largest key" {

@@ -2,6 +2,7 @@
 // sort holds little more than one copy of its file.
 part proofs/paged
 
+import cores
 import ./layout { RecordSize }
 import ./order { Record, record_at, split, split_runs }
 
@@ -94,11 +95,17 @@ pub fn resident_buffer(size: Size) -> List<u8> {
 const huge_page_size = 2 << 20
 
 // Huge pages make a pass quicker, but each core then takes its memory 2 MiB at a time.
-pub fn suits_huge_pages(data_size: Size) -> Bool { data_size >= 32 << 20 }
+fn suits_huge_pages(data_size: Size) -> Bool { data_size >= 32 << 20 }
 
 // What they may waste: one for each core, and one each for the staging and saving buffers.
-pub fn huge_page_waste(data_size: Size, cores: Size) -> Size {
-  if suits_huge_pages(data_size) { (cores + 2) * huge_page_size } else { 0 }
+pub fn huge_page_waste(data_size: Size, core_count: Size) -> Size {
+  if suits_huge_pages(data_size) { (core_count + 2) * huge_page_size } else { 0 }
+}
+
+// Call this before making any pages, so that no core takes memory which wasn't counted.
+pub fn set_up_memory(data_size: Size, core_count: Size) {
+  cores.at_most(core_count)
+  if suits_huge_pages(data_size) { cores.use_huge_pages() }
 }
 
 // A stretch of records that was scattered by itself. `ends` has the place where each bucket ends.
