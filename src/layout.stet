@@ -231,7 +231,6 @@ pub inline fn Word.value_in(self, records: [u8], start: Size) -> u64 {
   bytes = records.le64(at) else records[at..].load_le64_padded()
   number = if @byte_order is :little { bytes } else { bytes.swap_bytes() >> (64 - 8 * @size) }
   proof if at + @size <= records.size {
-    prove is_loaded(bytes, records[at..at + @size], :little, @size)
     swap_changes_order(bytes, records[at..at + @size])
     shift_and_mask(number, records[at..at + @size], @byte_order, 0, @bits)
   }

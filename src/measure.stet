@@ -253,7 +253,6 @@ fn uneven_ends(count: Size, bits: DigitBits, edit rng: random.Rng) -> List<u32> 
 
   var ends = List<u32>()
   for bucket in 1..1 << bits {
-    invariant ends.size == 0 or paged.are_ends(ends)
     invariant every end in ends { end <= (bucket * count) >> bits and end <= count }
 
     ends.push(u32((bucket * count + rng.below(count + 1)) >> bits))

@@ -76,8 +76,6 @@ pub proof fn no_record_is_lost_or_made_up(
 
   key = AnyKey { value: layout.key(record) }
   prove with_key(layout, output, key.value) == with_key(layout, input, key.value)
-  copies_share_a_key(layout, output, record)
-  copies_share_a_key(layout, input, record)
 }
 
 // What a pass has to make of these records: all of its buckets, one after another.
@@ -111,15 +109,7 @@ pub proof fn record_has_its_place(records: [Record], digit: Digit, position: Int
     bucket_start(records, digit, bucket) + in_bucket(records[..position], digit, bucket).size
   claim place < records.size and scattered(records, digit)[place] == records[position]
 
-  own = digit.value(records[position])
-  bucket_joins(records[..position + 1], records[position + 1..], digit, own)
-  prove in_bucket(records[..position + 1], digit, own)
-    == in_bucket(records[..position], digit, own) + [records[position]]
-  bucket_is_a_range(records, digit, own)
-}
-
-pub proof fn bucket_joins(a: [Record], b: [Record], digit: Digit, bucket: Int) {
-  claim in_bucket(a + b, digit, bucket) == in_bucket(a, digit, bucket) + in_bucket(b, digit, bucket)
+  bucket_is_a_range(records, digit, digit.value(records[position]))
 }
 
 // A bucket's records are those from its start up to the next one's.

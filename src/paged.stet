@@ -130,9 +130,8 @@ pub fn Part.new(take pages: List<Page>, take ends: List<u32>) -> Part {
 }
 
 pub fn Part.into_pages(take self) -> List<Page> {
-  Part { pages, released, .. } = take self
-  var all = pages
-  all.split_off(released)
+  var Part { pages, released, .. } = take self
+  pages.split_off(released)
 }
 
 pub spec fn page_count(parts: [Part]) -> Int { parts.sum(part => part.pages.size) }
@@ -184,6 +183,7 @@ pub spec fn records_before(shape: PageShape, parts: [Part], bucket: Int, index: 
   records_before(shape, parts, bucket, index - 1) + parts[index - 1].bucket(shape, bucket)
 }
 
+// The position, in the records' order, at which this bucket of the part at `index` starts.
 pub spec fn position_of(parts: [Part], bucket: Int, index: Int) -> Int {
   require 0 <= index <= parts.size
 
@@ -201,13 +201,7 @@ pub fn Records.of_pages(shape: PageShape, count: Size, take pages: List<Page>) -
   claim result.shape == shape and result.all() == shape.records_in(pages, 0, count)
   claim result.parts.size == 1 and result.is_whole()
 
-  records = Records.of_parts(shape, [Part.new(pages, [u32(count)])])
-  proof {
-    unfold records.all()
-    unfold records_before(shape, records.parts, 1, 0) 3
-  }
-
-  records
+  Records.of_parts(shape, [Part.new(pages, [u32(count)])])
 }
 
 pub fn Records.of_parts(shape: PageShape, take parts: List<Part>) -> Records {
@@ -233,12 +227,6 @@ pub fn Records.runs(self, first: Size, end: Size) -> List<[u8]> {
   var runs = List<[u8]>()
   proof if from.bucket > to.bucket { positions_rise(@parts, to.bucket + 1, 0, from.bucket, 0) }
   for bucket in from.bucket..to.bucket + 1 {
-    invariant are_runs_of(
-      runs,
-      @shape.record_size,
-      @all()[first..max(first, min(position_of(@parts, bucket, 0), end))],
-    )
-
     for index, part in @parts {
       invariant are_runs_of(
         runs,
@@ -264,15 +252,6 @@ pub fn Records.runs(self, first: Size, end: Size) -> List<[u8]> {
 
         (run, count) = @shape.run_at(part.pages, place, stop)
         prove split(run, @shape.record_size) == @all()[offset + place..offset + place + count]
-        proof run_extends(
-          runs,
-          run,
-          @shape.record_size,
-          @all(),
-          first,
-          offset + place,
-          offset + place + count,
-        )
         runs.push(run)
         place += count
       }
@@ -308,17 +287,14 @@ pub fn Records.copy_to(self, edit target: [u8], first: Size) {
   runs = @runs(first, first + target.size / @shape.record_size)
   var at = 0
   for index, run in runs {
-    invariant 0 <= at <= target.size and at % size == 0
     invariant split(target[..at], size) == split_runs(runs[..index], size)
 
     spec before = target[..at]
     target[at..at + run.size].copy_from(run)
     at += run.size
-    prove target[..at] == before + run
     proof order.whole_records_join(before, run, size)
   }
 
-  prove target == target[..at] + target[at..]
   proof order.whole_records_join(target[..at], target[at..], size)
 }
 
@@ -336,15 +312,7 @@ pub fn Records.release_before(edit self, position: Size, edit spare: List<Page>)
   claim released_count(@parts) + @parts.size >= @shape.pages_for(position)
 
   cut = @cut_at(position)
-  for index, place in cut.places {
-    invariant @parts.size == old @parts.size
-    invariant every i, part in @parts { is_kept_from(@shape, part, (old @parts)[i], cut.places[i]) }
-    invariant page_count(@parts) == page_count(old @parts)
-    invariant spare.size - released_count(@parts) == old spare.size - released_count(old @parts)
-    invariant every i in 0..index { @parts[i].released >= cut.places[i] / @shape.records }
-
-    @parts[index].release_before(@shape, place, edit spare)
-  }
+  for index, place in cut.places { @parts[index].release_before(@shape, place, edit spare) }
 
   proof each_part_keeps_one_page(@shape, @parts, cut.places)
   proof rest_is_kept(@shape, @parts, old @parts, cut, position, @parts[0].ends.size, 0)
@@ -355,8 +323,6 @@ fn Part.release_before(edit self, shape: PageShape, place: Size, edit spare: Lis
   claim spare.size - @released == old spare.size - old @released
 
   while @released < place / shape.records {
-    invariant is_kept_from(shape, self, old self, place)
-
     spare.push(replace(edit @pages[@released], []))
     @released += 1
   }
@@ -382,10 +348,8 @@ fn Records.cut_at(self, position: Size) -> Cut {
   var places = List<Size>(), left = position - bucket_start(@parts, bucket)
   for index, part in @parts {
     invariant places.size == index and left == max(position - position_of(@parts, bucket, index), 0)
-    invariant every i, place in places { place == place_of(@parts, position, bucket, i) }
     invariant places.sum() + left + @parts[index..].sum(later => later.edge(bucket)) == position
 
-    proof positions_step(@parts, bucket, index)
     taken = min(left, Int(part.ends[bucket]) - part.start(bucket))
     places.push(part.start(bucket) + taken)
     left -= taken

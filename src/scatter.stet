@@ -70,8 +70,6 @@ pub simd fn find_starts(
   var start = u32(0)
   for bucket in 0..cursors.size {
     invariant start == bucket_start(all, digit, bucket)
-    invariant every b in 0..bucket { cursors[b] == bucket_start(all, digit, b) }
-    invariant every b in bucket..cursors.size { cursors[b] == in_bucket(all, digit, b).size }
 
     start += replace(edit cursors[bucket], start)
   }
@@ -86,7 +84,6 @@ inline fn count_buckets(source: [[u8]], edit counts: [u32], record_size: RecordS
   spec records = split_runs(source, record_size)
   counts.fill(0)
   for_each_record(source, record_size, (done, record) => {
-    invariant 0 <= done <= records.size
     invariant every bucket, count in counts {
       count == in_bucket(records[..done], digit, bucket).size
     }
@@ -164,7 +161,6 @@ inline fn scatter_directly(
   spec all = split_runs(source, shape.record_size)
   proof none_has_moved(cursors, all, digit)
   for_each_record(source, shape.record_size, (done, record) => {
-    invariant are_cursors(cursors, all, digit, done)
     invariant every place, wanted in scattered(all, digit) {
       if place < cursors[digit.value(wanted)] { shape.record_in(target, place) == wanted }
     }
@@ -205,8 +201,9 @@ inline fn stage(
   last_slot = block_records - 1
   block_bytes = block_records * record_size
   for_each_record(source, record_size, (done, record) => {
+    // Each record that has been read is in its place, or else waiting in its bucket's block.
     invariant are_cursors(cursors, all, digit, done)
-    invariant is_staged(target, cursors, staging, shape, digit, block_records, all)
+      and is_staged(target, cursors, staging, shape, digit, block_records, all)
 
     spec before = Buffers { target, cursors, staging }
     proof cursor_is_its_place(cursors, all, digit, done)
@@ -260,6 +257,8 @@ fn drain(
   var start = 0
   for bucket, cursor in cursors {
     invariant start == bucket_start(records, digit, bucket)
+
+    // The earlier buckets are complete, and the later ones haven't been touched.
     invariant is_drained(target, old target, shape, scattered(records, digit), start)
 
     spec before = target
@@ -269,9 +268,7 @@ fn drain(
       slot = bucket * block_records + (first_waiting & (block_records - 1))
       waiting = staging[slot * record_size..(slot + end - first_waiting) * record_size]
       proof block_is_in_one_page(first_waiting, block_records, shape.records)
-      proof in_same_block(first_waiting, end, block_records)
       write_and_prefetch(edit target, shape, first_waiting, waiting)
-      prove is_flushed(shape, target, before, first_waiting, end - first_waiting, staging, slot)
     }
 
     spec staged = Buffers { target: old target, cursors, staging }
@@ -296,7 +293,6 @@ inline fn write_and_prefetch(edit target: [Page], shape: PageShape, place: Size,
   end = at + bytes.size
   copy_bytes(edit page[at..end], bytes)
   for ahead in 0..bytes.size by cache_line { page.prefetch(end + ahead + cache_line - 1) }
-  prove is_spliced(target[index], (old target)[index], at, bytes)
   prove every count in 1..=shape.records - slot {
     if bytes.size == count * shape.record_size {
       is_written(shape, target, old target, place, count, bytes)
@@ -306,6 +302,7 @@ inline fn write_and_prefetch(edit target: [Page], shape: PageShape, place: Size,
   }
 }
 
+// Whether the `count` records in `bytes` have replaced those from place `first` on, and no others.
 spec fn is_written(
   shape: PageShape,
   after: [Page],
@@ -322,10 +319,6 @@ spec fn is_written(
         shape.record_in(before, place)
       }
   }
-}
-
-spec fn is_spliced(after: [u8], before: [u8], at: Int, bytes: [u8]) -> Bool {
-  0 <= at <= before.size - bytes.size and after == before[..at] + bytes + before[at + bytes.size..]
 }
 
 // Calling memcpy costs more than moving a short record does. The last two moves may overlap.
@@ -382,12 +375,9 @@ inline fn for_each_record(runs: [[u8]], record_size: RecordSize, visit: fn(Int, 
 
       for line in 0..min(record_size, 256) by cache_line { run.prefetch(at + read_ahead + line) }
       proof record_of_run(runs, record_size, index, done - first)
-      prove 0 <= done < Int.max_value() and done +% 1 == done + 1
       visit(done, run[at..at + record_size])
       at += record_size
       done = done +% 1
     }
-
-    proof division_is_unique(run.size, record_size, done - first, run.size - at)
   }
 }

@@ -98,16 +98,11 @@ fn run_pass(
   spec var done: Size = 0
   var parts = List<Part>()
   for index, wave in all_waves {
-    invariant records.shape == old records.shape and records.parts.size == old records.parts.size
-    invariant workspace.staging.size == old workspace.staging.size
     invariant done == if index == 0 { 0 } else { all_waves[index - 1].end() }
     invariant parts.size == all_waves[..index].sum(earlier => earlier.parts())
     invariant have_moved(records, parts, input, digit, done)
     invariant are_pages_accounted_for(records, parts, workspace, spare, done)
 
-    prove wave.bounds[0] == done
-      and wave.bounds[0] <= wave.end() <= records.count
-      and wave.starts_on_pages(records.shape)
     prove records.shape.pages_for(wave.records()) <= records.shape.pages_for(all_waves[0].records())
     run_wave(
       edit records,
@@ -156,8 +151,6 @@ fn run_wave(
   spec (first, end) = (wave.bounds[0], wave.end())
   proof paged.pages_add_up(records.shape, first, end)
   prove records.shape.pages_for(end) <= records.shape.pages_for(records.count)
-  prove records.shape.pages_for(wave.records()) <= workspace.spare.size
-  prove records.all()[first..end] == input[first..end] and records.all()[end..] == input[end..]
   next = workspace.scatter(waves.count(records, wave, digit), digit, method)
   proof waves.scattered_parts_join(
     records.shape,
@@ -167,7 +160,6 @@ fn run_wave(
     input[first..end],
     digit,
   )
-  prove input[..first] + input[first..end] == input[..end]
   parts.append(next)
   records.release_before(wave.end(), edit workspace.spare)
 }
@@ -238,7 +230,6 @@ fn room_for(passes: [Pass], shape: PageShape, records: Size, sharing: Sharing) -
   var wave_pages = 0, parts = 0, staging_size = 0, widest: DigitBits = 1, table_size = 0
   var extra_runs = 0
   for index, pass in passes {
-    invariant index == 0 or parts > 0
     invariant every earlier in passes[..index] {
       if sharing.waves(shape, records, earlier.choice.bits) returns its_waves {
         its_waves.sum(wave => wave.parts()) <= parts

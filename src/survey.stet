@@ -73,12 +73,9 @@ pub fn Survey.extend(edit self, take next: Survey) {
   }
 
   for index in 0..@varying.size {
-    invariant @varying.size == old @varying.size
     invariant every i in 0..index {
       vary_within(@layout, @records + next.records, i, @varying[i])
     }
-
-    invariant every i in index..@varying.size { @varying[i] == (old @varying)[i] }
 
     from_top = @varying.size - 1 - index
     proof masks_join(@layout, @records, next.records, index, @varying[index], next.varying[index])
@@ -136,7 +133,6 @@ inline fn Keys.word_at(self, position: Size, word: Word, index: Size) -> u64 {
   claim result == @layout.key_word(@records()[position], index)
 
   start = position * @layout.record_size
-  prove start + @layout.record_size <= @bytes.size
   prove @records()[position] == @bytes[start..start + @layout.record_size]
   word.value_in(@bytes, start)
 }
@@ -155,8 +151,6 @@ simd fn Keys.varying_bits(self, index: Size) -> u64 {
   first = @word_at(0, word, index)
   var varying = u64(0)
   for position in 1..@count {
-    invariant vary_within(@layout, @records()[..position], index, varying)
-
     proof mask_takes_in_record(@layout, @records(), position, index, varying)
     varying |= @word_at(position, word, index) ^ first
     if varying == word.mask { break }
@@ -174,6 +168,8 @@ simd fn Keys.is_sorted(self) -> Bool {
   var before = @word_at(0, highest, top)
   for position in 1..@count {
     invariant before == @layout.key_word(@records()[position - 1], top)
+
+    // Comparing neighbors is enough to put all of the records so far in order.
     invariant is_in_order(@layout, @records()[..position], @layout.key_bits)
 
     value = @word_at(position, highest, top)
@@ -194,8 +190,6 @@ inline fn Keys.falls_below(self, position: Size, top: Size) -> Bool {
   claim result == (@layout.key(record) < @layout.key(before))
 
   for index in reverse 0..top {
-    invariant tie_from(@layout, before, record, index)
-
     word = @words[index]
     (value, other) = (@word_at(position, word, index), @word_at(position - 1, word, index))
     proof highest_difference_decides(@layout, before, record, index)

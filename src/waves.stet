@@ -41,15 +41,11 @@ pub fn Sharing.waves(self, shape: PageShape, records: Size, bits: DigitBits) -> 
     invariant first == if waves.size == 0 { 0 } else { waves[waves.size - 1].end() }
     invariant first <= records and (first == records or first % shape.records == 0)
     invariant waves.size == 0 or waves[0].bounds[0] == 0
-    invariant every i in 1..waves.size { waves[i].bounds[0] == waves[i - 1].end() }
     invariant every wave in waves { wave.end() <= records and wave.starts_on_pages(shape) }
     invariant waves.size == 0
       or first == records
       or (waves[0].parts() == @cores
         and waves[0].records() == @cores * (part_pages * shape.records))
-    invariant every wave in waves {
-      wave.parts() <= waves[0].parts() <= @cores and wave.records() <= waves[0].records()
-    }
 
     wave = @wave_from(shape, first, records, part_pages)
     first = wave.end()

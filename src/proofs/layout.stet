@@ -17,11 +17,7 @@ proof fn same_bits_make_same_number(
   claim value == bits_of(number, byte_order, first_bit, bits)
 
   if bits > 0 {
-    prove every k in 0..64 { has_bit(value >> 1, k) == has_bit(value, k + 1) }
     same_bits_make_same_number(value >> 1, number, byte_order, first_bit + 1, bits - 1)
-    prove value == Int(has_bit(value, 0)) + 2 * (value >> 1)
-  } else {
-    prove value == 0 or has_bit(value, value.trailing_zeros())
   }
 }
 
@@ -67,19 +63,7 @@ proof fn shift_and_mask(loaded: u64, number: [u8], byte_order: ByteOrder, shift:
   spec value = (loaded >> shift) & (u64.max_value() >> (64 - bits))
   claim value == bits_of(number, byte_order, shift, bits)
 
-  prove every k in 0..64 {
-    has_bit(value, k) == (k < bits and bit_of(number, byte_order, shift + k))
-  } by {
-    prove has_bit(value, k) == (k < bits and has_bit(loaded, shift + k)) by bits
-    if k < bits { bit_is_in_its_byte(loaded, shift + k) }
-  }
-
   same_bits_make_same_number(value, number, byte_order, shift, bits)
-}
-
-proof fn bit_is_in_its_byte(value: u64, bit: Int) {
-  require 0 <= bit < 64
-  claim has_bit(value, bit) == has_bit(u8.wrap(value >> (8 * (bit / 8))), bit % 8)
 }
 
 proof fn bits_are_bounded(number: [u8], byte_order: ByteOrder, first_bit: Int, bits: Int) {
@@ -142,6 +126,5 @@ proof fn bit_of_bits(
 
   if k > 0 {
     bit_of_bits(value >> 1, number, order, first_bit + 1, bits - 1, k - 1)
-    prove has_bit(value, k) == has_bit(value >> 1, k - 1)
   }
 }

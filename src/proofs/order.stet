@@ -26,11 +26,7 @@ proof fn first_buckets_are_in_order(
   (lower, last) =
     (first_buckets(records, digit, buckets - 1), in_bucket(records, digit, buckets - 1))
   bits = first_bit + digit.bits
-  prove every record in last {
-    layout.key_part(record, first_bit, digit.bits) == buckets - 1
-  }
 
-  prove is_in_order(layout, last, first_bit)
   prove every j in 0..last.size {
     every i in 0..j {
       layout.key_part(last[i], 0, bits) <= layout.key_part(last[j], 0, bits)
@@ -94,10 +90,6 @@ proof fn tie_in_bucket(
 
   if records.size == 0 { return }
   tie_in_bucket(layout, records[..records.size - 1], digit, key, bucket, other)
-  last_of_tie(layout, records, key)
-  if digit.value(records[records.size - 1]) == other {
-    last_of_tie(layout, in_bucket(records, digit, other), key)
-  }
 }
 
 // Both end with the last record that has the highest key, and the rest are alike by induction.
@@ -161,38 +153,8 @@ proof fn bucket_is_among_first(records: [Record], digit: Digit, bucket: Int, buc
   if buckets > 0 { bucket_is_among_first(records, digit, bucket, buckets - 1) }
 }
 
-pub proof fn record_of_slice(bytes: [u8], size: RecordSize, first: Int, end: Int, index: Int) {
-  require 0 <= first * size <= end * size <= bytes.size, 0 <= index < end - first
-  claim record_at(bytes[first * size..end * size], size, index)
-    == record_at(bytes, size, first + index)
-
-  scaling_keeps_order(index, end - first, size)
-  unfold record_at(bytes[first * size..end * size], size, index)
-  unfold record_at(bytes, size, first + index)
-}
-
-proof fn copies_share_a_key(layout: Layout, records: [Record], record: Record) {
-  claim with_key(layout, records, layout.key(record)).count_of(record) == records.count_of(record)
-
-  if records.size > 0 {
-    copies_share_a_key(layout, records[..records.size - 1], record)
-  }
-}
-
 pub proof fn whole_records_join(a: [u8], b: [u8], size: RecordSize) {
   require a.size % size == 0
   claim (a + b).size % size == b.size % size
   claim split(a + b, size) == split(a, size) + split(b, size)
-
-  count = a.size / size
-  division_is_unique(a.size + b.size, size, count + b.size / size, b.size % size)
-  prove every index in 0..count + b.size / size {
-    record_at(a + b, size, index)
-      == if index < count { record_at(a, size, index) } else { record_at(b, size, index - count) }
-  } by {
-    scaling_keeps_order(index, count, size)
-    unfold record_at(a + b, size, index)
-    unfold record_at(a, size, index)
-    unfold record_at(b, size, index - count)
-  }
 }

@@ -8,11 +8,11 @@ proof fn reciprocal_divides(place: u32, records: PageRecords) {
   reciprocal = ((1 << 64) - 1) / records
   (page, slot) = (Int(place) / records, Int(place) % records)
   shortfall = (1 << 64) - reciprocal * records
-  rest = (slot + 1) * reciprocal - page * shortfall
   prove 1 <= shortfall <= records
   prove 0 <= page * shortfall <= place
-  prove 1 << 32 <= reciprocal <= (slot + 1) * reciprocal < 1 << 64
-  prove (Int(place) + 1) * reciprocal == page * (1 << 64) + rest
+
+  // So the product's high half is the page, and this is its low half.
+  prove 0 <= (slot + 1) * reciprocal - page * shortfall < 1 << 64
 }
 
 spec fn is_cut(parts: [Part], cut: Cut, position: Int) -> Bool {
@@ -27,14 +27,6 @@ spec fn place_of(parts: [Part], position: Int, bucket: Int, index: Int) -> Int {
 
   past_start = max(position - position_of(parts, bucket, index), 0)
   min(parts[index].edge(bucket) + past_start, parts[index].edge(bucket + 1))
-}
-
-proof fn positions_step(parts: [Part], bucket: Int, index: Int) {
-  require 0 <= index < parts.size
-
-  spec size = parts[index].edge(bucket + 1) - parts[index].edge(bucket)
-  claim size >= 0
-    and position_of(parts, bucket, index + 1) == position_of(parts, bucket, index) + size
 }
 
 proof fn positions_rise(
@@ -54,7 +46,6 @@ proof fn positions_rise(
     positions_rise(parts, bucket, index, later_bucket - 1, parts.size)
   } else {
     positions_rise(parts, bucket, index, later_bucket, later_index - 1)
-    positions_step(parts, later_bucket, later_index - 1)
   }
 }
 
@@ -64,7 +55,6 @@ proof fn cut_splits_bucket(parts: [Part], cut: Cut, position: Int, bucket: Int, 
   claim min(max(parts[index].edge(bucket), cut.places[index]), parts[index].edge(bucket + 1))
     == place_of(parts, position, bucket, index)
 
-  positions_step(parts, bucket, index)
   if bucket < cut.bucket { positions_rise(parts, bucket, index + 1, cut.bucket, 0) }
   if bucket > cut.bucket { positions_rise(parts, cut.bucket + 1, 0, bucket, index) }
 }
@@ -103,9 +93,7 @@ proof fn bucket_is_in_place(records: Records, bucket: Int, index: Int) {
       and records.all()[position] == records.shape.record_in(part.pages, position - offset)
   }
 
-  unfold records.all()
   unfold records_before(records.shape, records.parts, bucket, index + 1)
-  positions_step(records.parts, bucket, index)
   order_only_grows(records.shape, records.parts, bucket, index + 1, records.parts[0].ends.size, 0)
 }
 
@@ -121,28 +109,11 @@ proof fn run_is_in_page(shape: PageShape, pages: [Page], place: Int, count: Int)
   claim run.size % size == 0
       and split(run, size) == shape.records_in(pages, place, place + count) by {
     division_is_unique(run.size, size, count, 0)
-    prove every i in 0..count { record_at(run, size, i) == shape.record_in(pages, place + i) } by {
-      division_is_unique(place + i, shape.records, page, slot + i)
-      order.record_of_slice(pages[page], size, slot, slot + count, i)
-      unfold shape.record_in(pages, place + i)
-    }
+    prove every i in 0..count { record_at(run, size, i) == shape.record_in(pages, place + i) }
   }
 }
 
-proof fn run_extends(
-  runs: [[u8]],
-  run: [u8],
-  size: RecordSize,
-  all: [Record],
-  first: Int,
-  middle: Int,
-  end: Int,
-) {
-  require 0 <= first <= middle <= end <= all.size, are_runs_of(runs, size, all[first..middle])
-  require run.size % size == 0, split(run, size) == all[middle..end]
-  claim are_runs_of(runs + [run], size, all[first..end])
-}
-
+// Whether a part is unchanged, apart from the pages that end by `place`.
 spec fn is_kept_from(shape: PageShape, after: Part, before: Part, place: Int) -> Bool {
   after.ends == before.ends
     and after.pages.size == before.pages.size
@@ -191,15 +162,6 @@ proof fn rest_is_kept(
 pub proof fn padded_page_holds_records(shape: PageShape, page: Page, bytes: [u8]) {
   require bytes.is_prefix_of(page), bytes.size <= shape.size()
   claim shape.holds([page], split(bytes, shape.record_size))
-
-  prove every place, record in split(bytes, shape.record_size) {
-    shape.record_in([page], place) == record
-  } by {
-    prove place * shape.record_size + shape.record_size <= bytes.size and place < shape.records
-    unfold shape.record_in([page], place)
-    unfold record_at(page, shape.record_size, place)
-    unfold record_at(bytes, shape.record_size, place)
-  }
 }
 
 pub proof fn full_pages_join(
@@ -212,24 +174,6 @@ pub proof fn full_pages_join(
   require shape.holds(pages, records), records.size == pages.size * shape.records
   require shape.holds(next_pages, next_records)
   claim shape.holds(pages + next_pages, records + next_records)
-
-  prove every place, record in records + next_records {
-    shape.record_in(pages + next_pages, place) == record
-  } by {
-    quotient_bound(place, shape.records, pages.size)
-    unfold shape.record_in(pages + next_pages, place)
-    if place < records.size {
-      unfold shape.record_in(pages, place)
-    } else {
-      division_is_unique(
-        place - records.size,
-        shape.records,
-        place / shape.records - pages.size,
-        place % shape.records,
-      )
-      unfold shape.record_in(next_pages, place - records.size)
-    }
-  }
 }
 
 proof fn each_part_keeps_one_page(shape: PageShape, parts: [Part], places: [Size]) {
@@ -240,7 +184,6 @@ proof fn each_part_keeps_one_page(shape: PageShape, parts: [Part], places: [Size
   if parts.size == 0 { return }
   last = parts.size - 1
   each_part_keeps_one_page(shape, parts[..last], places[..last])
-  prove (parts[last].released + 1) * shape.records >= places[last]
 }
 
 pub proof fn pages_add_up(shape: PageShape, first: Size, end: Size) {

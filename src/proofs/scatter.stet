@@ -15,6 +15,10 @@ proof fn record_of_run(runs: [[u8]], size: RecordSize, index: Int, slot: Int) {
   }
 }
 
+spec fn is_spliced(after: [u8], before: [u8], at: Int, bytes: [u8]) -> Bool {
+  0 <= at <= before.size - bytes.size and after == before[..at] + bytes + before[at + bytes.size..]
+}
+
 proof fn splice_replaces_records(
   after: [u8],
   before: [u8],
@@ -31,12 +35,6 @@ proof fn splice_replaces_records(
     } else {
       record_at(before, size, index)
     }
-
-  scaling_keeps_order(index, first, size)
-  scaling_keeps_order(index, first + count, size)
-  unfold record_at(after, size, index)
-  unfold record_at(before, size, index)
-  unfold record_at(bytes, size, index - first)
 }
 
 proof fn page_is_written(
@@ -64,23 +62,7 @@ proof fn page_is_written(
         shape.record_in(before, place)
       }
   } by {
-    (index, slot) = (first / shape.records, first % shape.records)
     unfold shape.record_in(after, place)
-    unfold shape.record_in(before, place)
-    if place / shape.records == index {
-      prove place % shape.records - slot == place - first
-      splice_replaces_records(
-        after[index],
-        before[index],
-        shape.record_size,
-        slot,
-        count,
-        bytes,
-        place % shape.records,
-      )
-    } else {
-      prove not first <= place < first + count
-    }
   }
 }
 

@@ -65,10 +65,6 @@ proof fn flush_moves_records(
     } else {
       shape.record_in(before, place)
     }
-
-  if first <= place < first + count {
-    order.record_of_slice(staging, shape.record_size, slot, slot + count, place - first)
-  }
 }
 
 proof fn smaller_power_divides(smaller: Size, larger: Size, records: Size) {
@@ -77,9 +73,6 @@ proof fn smaller_power_divides(smaller: Size, larger: Size, records: Size) {
     smaller <= larger,
     records % larger == 0
   claim records % smaller == 0
-
-  prove records & (larger - 1) == 0
-  prove records & (smaller - 1) == 0
 }
 
 proof fn in_same_block(place: Int, later: Int, block: Int) {
@@ -87,24 +80,11 @@ proof fn in_same_block(place: Int, later: Int, block: Int) {
   claim if later - later % block <= place <= later {
     place - place % block == later - later % block
   }
-
-  if later - later % block <= place <= later {
-    division_is_unique(place, block, later / block, later % block - (later - place))
-  }
-}
-
-proof fn next_slot(place: Int, block: Int) {
-  require block >= 1, place >= 0
-  claim (place + 1) % block == if place % block == block - 1 { 0 } else { place % block + 1 }
 }
 
 proof fn block_is_in_one_page(place: Int, block: Int, page: Int) {
   require place >= 0, block >= 1, page >= 1, page % block == 0
   claim place % page + block - place % block <= page
-
-  slot = place % page
-  division_is_unique(place, block, place / page * (page / block) + slot / block, slot % block)
-  scaling_keeps_order(slot / block, page / block, block)
 }
 
 // A bucket's cursor never passes a later bucket's, so one that shares a block hasn't left it.
@@ -122,8 +102,6 @@ proof fn neighbor_is_behind(
 
   owner = digit.value(scattered(records, digit)[place])
   order.bucket_is_a_range(records, digit, owner)
-  order.bucket_joins(records[..done], records[done..], digit, owner)
-  order.bucket_joins(records[..done], records[done..], digit, bucket)
   if owner < bucket { order.starts_rise(records, digit, owner + 1, bucket) }
   if owner > bucket { order.starts_rise(records, digit, bucket + 1, owner) }
 }
@@ -142,8 +120,6 @@ proof fn record_is_staged(
   require is_one_step(after, before, shape, block, digit.value(records[done]), records[done])
   claim is_staged(after.target, after.cursors, after.staging, shape, digit, block, records)
 
-  unfold is_staged(before.target, before.cursors, before.staging, shape, digit, block, records)
-  unfold is_staged(after.target, after.cursors, after.staging, shape, digit, block, records)
   cursor_is_its_place(before.cursors, records, digit, done)
   bucket = digit.value(records[done])
   prove every place, record in scattered(records, digit) {
@@ -228,10 +204,8 @@ proof fn step_keeps_record(
   if place >= after.cursors[owner] { return }
   (size, cursor) = (shape.record_size, Int(before.cursors[bucket]))
   (filled, own) = (bucket * block + cursor % block, owner * block + place % block)
-  scaling_keeps_order(owner, bucket, block)
   splice_replaces_records(after.staging, before.staging, size, filled, 1, added, own)
   prove record_at(added, size, 0) == added
-  next_slot(cursor, block)
   in_same_block(place, cursor, block)
   in_same_block(before.cursors[owner], cursor, block)
   if cursor % block == block - 1 {
@@ -299,9 +273,7 @@ proof fn bucket_is_drained(
   }
 
   claim is_drained(after, staged.target, shape, scattered(records, digit), end) by {
-    unfold is_staged(staged.target, staged.cursors, staged.staging, shape, digit, block, records)
     order.bucket_is_a_range(records, digit, bucket)
-    prove end == bucket_start(records, digit, bucket + 1)
     wanted = scattered(records, digit)
     prove every place: Size {
       if place < wanted.size {
@@ -309,9 +281,6 @@ proof fn bucket_is_drained(
           == if place < end { wanted[place] } else { shape.record_in(staged.target, place) }
       }
     } by {
-      prove is_kept(staged, shape, block, digit.value(wanted[place]), place, wanted[place])
-      in_same_block(place, end, block)
-      in_same_block(first, end, block)
       if first < end {
         flush_moves_records(
           shape,

@@ -73,8 +73,6 @@ proof fn fixed_bits_are_equal(
   prove has_bit(layout.key_word(a, bit / 64), bit % 64)
     == has_bit(layout.key_word(b, bit / 64), bit % 64)
   layout.bit_is_in_its_word(a, bit)
-  layout.bit_is_in_its_word(b, bit)
-  layout.higher_bits_decide(a, b, first_bit, bits - 1, 1)
 }
 
 proof fn masks_join(
@@ -94,13 +92,9 @@ proof fn masks_join(
   (first, last) = (layout.key_word(a[0], index), layout.key_word(a[a.size - 1], index))
   next = layout.key_word(b[0], index)
   mask = a_mask | (b_mask | (last ^ next))
-  prove every record in a { differ_within(layout, record, a[0], index, mask) } by {
-    mask_may_grow(layout.key_word(record, index), first, a_mask, b_mask | (last ^ next))
-  }
+  prove every record in a { differ_within(layout, record, a[0], index, mask) }
 
-  prove every record in b { differ_within(layout, record, a[0], index, mask) } by {
-    masks_cross_seam(first, last, a_mask, next, layout.key_word(record, index), b_mask)
-  }
+  prove every record in b { differ_within(layout, record, a[0], index, mask) }
 }
 
 proof fn mask_takes_in_record(
@@ -117,31 +111,4 @@ proof fn mask_takes_in_record(
     index,
     mask | (layout.key_word(records[position], index) ^ layout.key_word(records[0], index)),
   )
-
-  (value, first) = (layout.key_word(records[position], index), layout.key_word(records[0], index))
-  prove differ_within(layout, records[position], records[0], index, mask | (value ^ first))
-  prove every record in records[..position] {
-    differ_within(layout, record, records[0], index, mask | (value ^ first))
-  } by {
-    mask_may_grow(layout.key_word(record, index), first, mask, value ^ first)
-  }
-}
-
-proof fn mask_may_grow(a: u64, b: u64, mask: u64, more: u64) {
-  require a | mask == b | mask
-  claim a | (mask | more) == b | (mask | more)
-}
-
-proof fn masks_cross_seam(
-  first: u64,
-  last: u64,
-  mask: u64,
-  next: u64,
-  later: u64,
-  later_mask: u64,
-) {
-  require last | mask == first | mask, later | later_mask == next | later_mask
-
-  spec joined = mask | (later_mask | (last ^ next))
-  claim later | joined == first | joined
 }

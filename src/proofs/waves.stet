@@ -31,14 +31,12 @@ proof fn one_part_is_scattered(shape: PageShape, part: Part, records: [Record], 
   require is_scattered(shape, part.pages, part.ends, records, digit)
   claim are_scattered(shape, [part], records, digit)
 
-  unfold is_scattered(shape, part.pages, part.ends, records, digit)
   prove every bucket in 0..1 << digit.bits {
     across_parts(shape, [part], bucket) == in_bucket(records, digit, bucket)
   } by {
     order.bucket_is_a_range(records, digit, bucket)
     (start, end) = (bucket_start(records, digit, bucket), bucket_start(records, digit, bucket + 1))
     prove part.edge(bucket) == start and part.edge(bucket + 1) == end
-    prove part.bucket(shape, bucket) == scattered(records, digit)[start..end]
   }
 }
 
@@ -53,21 +51,12 @@ pub proof fn scattered_parts_join(
   require are_scattered(shape, parts, records, digit),
     are_scattered(shape, next_parts, next_records, digit)
   claim are_scattered(shape, parts + next_parts, records + next_records, digit)
-
-  prove every bucket in 0..1 << digit.bits {
-    across_parts(shape, parts + next_parts, bucket)
-      == in_bucket(records + next_records, digit, bucket)
-  } by {
-    order.bucket_joins(records, next_records, digit, bucket)
-    flat_map_join(parts, next_parts, part => part.bucket(shape, bucket))
-  }
 }
 
 pub proof fn parts_need_no_merging(output: Records, input: [Record], digit: Digit) {
   require are_scattered(output.shape, output.parts, input, digit)
   claim output.all() == scattered(input, digit)
 
-  unfold output.all()
   buckets_are_read_whole(output.shape, output.parts, input, digit, 1 << digit.bits, 0)
 }
 
