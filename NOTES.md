@@ -16,9 +16,10 @@
 2. Whichever plan is used, I get the same file: all of my records, in order of their keys, and in
    their original order where the keys are equal.
 3. The chosen plan fits my memory, and no plan that fits is predicted to be faster. My job is
-   refused for memory only if no plan fits.
+   refused for memory only if no plan fits, and the `--memory` that's then suggested is enough.
 4. A saved profile always gives the same plan for the same job.
 5. A run that fails or is interrupted never leaves me half a file.
+6. A sort takes no more memory than its plan says, and measuring no more than is available.
 
 ## Other rules
 - A record has 1 to 65,536 bytes, a key 1 to 4,096 bits, and a file at most 4,294,967,295 records.
@@ -33,7 +34,8 @@
   largest, each record costs what it did there.
 - In each round, a fan-out's methods share one count of the records, and each is charged its time.
 - The number of cores is no part of a profile or a plan. A sort uses as many as fit in its plan's
-  memory, so a small file with large staging buffers may get fewer than were measured.
+  memory, so a small file with many buckets or large staging buffers may get fewer than were
+  measured. Measuring uses as many as fit beside the scratch space of its hungriest pass.
 - Speed "falls off" at the fan-out where it has dropped by more than a quarter from its best since
   the last fall, and never recovers. Drops with no level stretch between them are one fall.
 - Among plans with equal predicted times, each pass is the earliest in the profile that will do.

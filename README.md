@@ -52,25 +52,49 @@ second, and so on. Measuring runs the same code. slow/load.py times it all on fi
 
 ## What's proved
 
+**The order.** src/order.stet defines it. These hold for any sort that finishes.
+
+- Whatever the plan and the number of cores, the records that `sort` passes on to be saved are just
+  the ones that it read, in order of the key that your options name, and in their original order
+  where the keys are equal. There's only one such order.
+- Each pass reads the key bits that it names. Whether it's direct or staged, it keeps every record,
+  and the order of those with equal digits.
+- A pass is skipped only if the records are already in order, or all have the same digit.
+- A pass takes each record once, reuses no page before it's read, and never runs out of spare pages.
+
+That proof starts once the records are in pages, and stops at the call that saves them.
+
+**The plan.**
+
 - The chosen plan covers each bit of the key exactly once, from the lowest to the highest.
-- By the planner's count of memory, it fits. No sequence of the profile's passes that covers the key
-  and fits has a lower predicted time, and the planner finds a plan whenever there is one.
+- The planner counts memory as described above, and by that count the plan fits. No sequence of the
+  profile's passes that covers the key and fits has a lower predicted time, and the planner finds a
+  plan whenever there is one.
+- With the number of MiB that a refusal suggests, the job has a plan.
 - The planner always finishes without a panic, and uses nothing but the profile and the job. A
   profile reads back exactly as it was saved, so it always gives the same plan for the same job.
 - At a size that was measured, a prediction is the measurement. Between two sizes, it lies between
   their measurements.
-- The loops that count and move records allocate nothing. The code that gives them their parts does.
+
+**Memory and files.**
+
+- A pass ends with as many pages and as much staging space as it began with. The loops that count
+  and move records allocate nothing. A pass does allocate its tables of buckets and runs.
+- Files are only written by `io.save` and `io.save_with`, which replace them whole.
 
 ## What's only tested
 
-- That every plan gives the same stable order. Random plans, in random numbers of parts, are
-  compared with a plain sort, and the built program with Python's, using each method on up to four
-  million records. By hand, slow/most_records.py sorts the most records that are allowed.
-- That a pass is skipped only if it has nothing to move.
+- That the whole process stays within a plan's memory (test/memory.py, on 70 KiB to 128 MiB and up
+  to 16 cores), and measuring within what's available (test/measuring_memory.stet). What each core
+  is allowed was found by measuring on 64-bit Linux, and a sort can come within 1 MiB of its plan.
+- Reading a file into pages, and writing the sorted pages out.
+- That a sort finishes without a panic. Random plans, in random numbers of parts, are compared with
+  a plain sort, and the built program with Python's, using each method on up to four million
+  records. By hand, slow/most_records.py sorts the most records that are allowed.
+- That passes are in fact skipped for a file that's in order, or a digit that never varies.
 - That a kill, a power cut or a failing disk leaves the old output or profile, or the new one.
-- That the planner counts memory as described above, and how many cores fit in it.
 - Measuring, finding where speed falls off, the exact value of a prediction between or beyond the
-  measured sizes, turning options into a job, and the reports.
+  measured sizes, parsing the options, and the reports and messages.
 
-That a pass stays within its scratch space is checked as it runs. That the whole process stays
-within a plan's memory was measured by hand, on files of 70 KiB to 512 MiB.
+That a pass stays within its scratch space, and that as many records were read as were planned for,
+is checked on every run.
