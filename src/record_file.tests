@@ -7,11 +7,7 @@ fn by_first_byte(record_size: Int) -> Layout {
   Layout { record_size, key_offset: 0, key_bits: 8, byte_order: :little }
 }
 
-test "a file is read and saved unchanged, if it ends at or beside a seam" {
-  record_size = each(4096, 5000, 65_536)
-  page = paged.shape_for(record_size).records
-  piece = saved_piece_size / record_size
-  count = each(page, pages_at_a_time * page, piece, pieces_for_each_write * piece) + each(-1, 0, 1)
+fn check_round_trip(record_size: Int, count: Int) {
   var rng = random.new(count)
 
   // A prime length, so that no two records or pages are alike.
@@ -24,6 +20,17 @@ test "a file is read and saved unchanged, if it ends at or beside a seam" {
   expect concat(records.runs(0, records.count)) == bytes
   save("out", records)
   expect io.read("out") == bytes
+}
+
+test "a file is read and saved unchanged, if it ends at or beside a seam" {
+  set_time_limit(120s)
+  for record_size in [4096, 5000, 65_536] {
+    page = paged.shape_for(record_size).records
+    piece = saved_piece_size / record_size
+    for seam in [page, pages_at_a_time * page, piece, pieces_for_each_write * piece] {
+      for count in seam - 1..=seam + 1 { check_round_trip(record_size, count) }
+    }
+  }
 }
 
 test "a file that has grown or shrunk since it was planned for is refused" {
