@@ -1,7 +1,7 @@
 // These tests run the real main on a simulated machine.
 import server/scenarios {
-  CommandResult, check_all_or_nothing, check_concurrent, read_file, run_command, start_command,
-  write_file,
+  CommandResult, check_all_or_nothing, check_concurrent, read_file, run_command, set_disk_fault,
+  start_command, wait, write_file,
 }
 import ./samples { small_board }
 
@@ -167,6 +167,18 @@ test "a sort that's refused writes nothing" with scenarios {
 test "whatever fails, a file that's sorted onto itself is the old one or the new one"
     with scenarios {
   with_tool(() => { check_all_or_nothing("sort board in in {by_name}") })
+}
+
+test "a record that's added while a file is sorted onto itself isn't lost" with scenarios {
+  with_tool(() => {
+    set_disk_fault(:slow(1s))
+    sort = start_command("sort board in in {by_name}")
+    wait(500ms)
+    write_file("in", "1pig2cow3cat4pig5cow6ant")
+    exit_code = sort.wait_for_exit(1m)
+    expect read_file("in") == "1pig2cow3cat4pig5cow6ant"
+    expect exit_code == 3 and sort.stderr().contains("has changed since it was read")
+  })
 }
 
 test "two sorts at once act as if one ran after the other" with scenarios {
