@@ -1,8 +1,9 @@
 // These tests run the real main on a simulated machine.
 import server/scenarios {
-  CommandResult, check_all_or_nothing, check_concurrent, read_file, run_command, set_disk_fault,
-  start_command, wait, write_file,
+  CommandResult, check_all_or_nothing, check_concurrent, read_file, remove_file, run_command,
+  set_disk_fault, start_command, wait, write_file,
 }
+import sim
 import ./samples { small_board }
 
 fn with_tool(scene: fn()) {
@@ -178,6 +179,40 @@ test "a record that's added while a file is sorted onto itself isn't lost" with 
     exit_code = sort.wait_for_exit(1m)
     expect read_file("in") == "1pig2cow3cat4pig5cow6ant"
     expect exit_code == 3 and sort.stderr().contains("has changed since it was read")
+  })
+}
+
+// The change comes before each of the sort's file operations in turn. Nothing can guard the last
+// two before the file is replaced, which are a sync with nothing left to write, and the rename
+// itself.
+test "a sort onto its input doesn't undo another program's change" with scenarios {
+  (changed, its_sort) = each(
+    ("1pig2cow3cat4pig5cow6ant", "6ant3cat2cow5cow1pig4pig"),
+    ("1pig2cow", "2cow1pig"),
+    ("1yak2cow3cat4pig5cow", "3cat2cow5cow4pig1yak"),
+  )
+  is_new_file = each(false, true)
+  with_tool(() => {
+    var operation = 1, undone_at = List<Int>()
+    loop {
+      write_file("in", "1pig2cow3cat4pig5cow")
+      (_, change) = sim.pause_at_file_operation(
+        operation,
+        1m,
+        () => run_command("sort board in in {by_name}"),
+        _ => {
+          wait(1s)
+          if is_new_file { remove_file("in") }
+          write_file("in", changed)
+        },
+      )
+
+      if change is none { break }
+      if read_file("in") != changed and read_file("in") != its_sort { undone_at.push(operation) }
+      operation += 1
+    }
+
+    expect operation > 1 and undone_at.size <= 2
   })
 }
 
