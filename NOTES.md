@@ -26,6 +26,8 @@
 - A key that doesn't fill its bytes is their low bits, in either byte order.
 - The input has to be a regular file of whole records. An empty one is sorted to an empty one.
 - The output may be the input, but not the profile. It's replaced whole, so it can't be a pipe.
+- A sort fails if its input changes while it's read. One onto its input also fails, with exit code
+  3, if the file changes before it's replaced. Only a change in the instant before that is missed.
 - A profile is for one size of record, and a job with another size is refused.
 - A staging block holds the largest power of two of records that fits in 64, 256 or 1,024 bytes, if
   that's at least two. Passes that don't fit in the available memory aren't measured.

@@ -80,7 +80,7 @@ That proof starts once the records are in pages, and stops at the call that save
 
 - A pass ends with as many pages and as much staging space as it began with. The loops that count
   and move records allocate nothing. A pass does allocate its tables of buckets and runs.
-- Files are only written by `io.save` and `io.save_with`, which replace them whole.
+- Files are only written by the library's saves, which replace them whole.
 
 ## What's only tested
 
@@ -93,6 +93,7 @@ That proof starts once the records are in pages, and stops at the call that save
   records. By hand, slow/most_records.py sorts the most records that are allowed.
 - That passes are in fact skipped for a file that's in order, or a digit that never varies.
 - That a kill, a power cut or a failing disk leaves the old output or profile, or the new one.
+- That a sort onto its input gives up if another program changes that file meanwhile.
 - Measuring, finding where speed falls off, the exact value of a prediction between or beyond the
   measured sizes, parsing the options, and the reports and messages.
 

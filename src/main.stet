@@ -1,8 +1,9 @@
 // The commands: they read and save files, and print what the other modules work out.
 import cli
 import cores
+import file_changes
 import io
-import system
+import system { Stat }
 import unix { Machine }
 import ./layout { Layout, RecordSize }
 import ./measure
@@ -22,7 +23,14 @@ const default_measured_size = 64 << 20
 type Failure = too_little_memory(Text) | bad_input(Text) | write_failed(Text)
 
 // Files are only written by the calls that replace them whole.
-claim never uses files except [files.read, io.save, io.save_with]
+claim never uses files except [
+  files.read,
+  io.save,
+  io.save_with,
+  file_changes.save_by_writer,
+  file_changes.Writer.add,
+  file_changes.Writer.sync,
+]
 
 fn main() -> u8 {
   command = cli.read<Command>("scatter") catch e { return cli.report(e) }
@@ -78,15 +86,15 @@ fn run_show(path: Path, options: Show) -> Text {
 }
 
 fn run_plan(profile_path: Path, input: Path, options: JobOptions) -> Text {
-  (_, size) = open_input(input)
-  (job, chosen) = plan_job(read_profile(profile_path), size, options)
+  (_, stat) = open_input(input)
+  (job, chosen) = plan_job(read_profile(profile_path), stat.size, options)
   report.plan_text(job, chosen)
 }
 
 // The output may be the input, since a save replaces a file whole or not at all.
 fn run_sort(profile_path: Path, input: Path, output: Path, options: JobOptions) -> Text {
   // It only saves the records that it read, in the stable order of the key that the options name.
-  claim before record_file.save(_, sorted) {
+  claim before record_file.save(_, sorted, _) {
     any record_file.read(_, _, layout) returned loaded {
       is_layout_of(layout, options) and is_stable_sort(layout, sorted.all(), loaded.0.all())
     }
@@ -95,23 +103,23 @@ fn run_sort(profile_path: Path, input: Path, output: Path, options: JobOptions) 
   // It doesn't report success unless they've been saved.
   claim if succeeds { record_file.save(path: output) returned _ }
 
-  (file, size) = open_input(input)
-  (job, chosen) = plan_job(read_profile(profile_path), size, options)
-  is_profile = io.is_same_file(profile_path, output) catch e { fail Failure.write_failed("{e}") }
-  if is_profile {
+  (file, stat) = open_input(input)
+  (job, chosen) = plan_job(read_profile(profile_path), stat.size, options)
+  if would_replace(output, profile_path) {
     fail Failure.bad_input("the output would replace the profile")
   }
 
+  as_read = if would_replace(output, input) { some(stat) } else { none }
   check_can_save(output)
 
   sharing = sorter.sharing_for(job, chosen, cores.count())
-  paged.set_up_memory(size, sharing.cores)
+  paged.set_up_memory(stat.size, sharing.cores)
   var (records, keys) = record_file.read(file, job.records, job.layout) catch e {
     fail Failure.bad_input("{e}")
   }
 
   outcomes = sorter.sort(edit records, keys, job.layout, chosen, sharing)
-  record_file.save(output, records) catch e { fail Failure.write_failed("{e}") }
+  record_file.save(output, records, as_read) catch e { fail Failure.write_failed("{e}") }
   report.comparison(job, chosen, outcomes)
 }
 
@@ -187,15 +195,19 @@ fn read_profile(path: Path) -> Profile {
 }
 
 // A plan depends on the input's size, so a pipe won't do.
-fn open_input(path: Path) -> (io.File, Size) {
+fn open_input(path: Path) -> (io.File, Stat) {
   {
     file = io.open(path)
     stat = file.stat()
     if stat.kind is not :file { fail file.error(:not_file) }
-    (file, stat.size)
+    (file, stat)
   } catch e {
     fail Failure.bad_input("{e}")
   }
+}
+
+fn would_replace(output: Path, file: Path) -> Bool {
+  io.is_same_file(file, output) catch e { fail Failure.write_failed("{e}") }
 }
 
 data Abandoned {}

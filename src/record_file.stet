@@ -1,6 +1,8 @@
 // Reads a file of records into pages, and saves them, on all cores.
 import cores
+import file_changes
 import io
+import system { Stat }
 import ./layout { Layout }
 import ./paged { Page, PageShape, Records }
 import ./survey { Survey }
@@ -100,20 +102,31 @@ fn read_stretch(
   stretch
 }
 
+// If the records were read from this very file, `as_read` is how it stood then. It's only replaced
+// if it still does, since anything that was written to it meanwhile would be lost.
+pub fn save(path: Path, records: Records, as_read: Stat?) {
+  if as_read is none { return io.save_with(path, add => write(records, add)) }
+  file_changes.save_by_writer(path, (edit out) => {
+    write(records, bytes => out.add(bytes))
+
+    // This can take most of the run, so it comes before the last look.
+    out.sync()
+    if io.stat(path) != as_read { fail io.error(path, :changed) }
+  })
+}
+
 // The cores gather a few pieces side by side, which are then written with one call.
-pub fn save(path: Path, records: Records) {
+fn write(records: Records, add: fn([u8]) fails io.Error) {
   record_size = records.shape.record_size
   piece_size = saved_piece_size / record_size * record_size
   size = records.count * record_size
   var buffer = List.filled(min(size, pieces_for_each_write * piece_size), u8(0))
-  io.save_with(path, add => {
-    for start in 0..size by pieces_for_each_write * piece_size {
-      edit pieces = buffer.first_items(size - start)
-      pieces.parallel_chunks(piece_size, (offset, edit piece) => {
-        records.copy_to(edit piece, (start + offset) / record_size)
-      })
+  for start in 0..size by pieces_for_each_write * piece_size {
+    edit pieces = buffer.first_items(size - start)
+    pieces.parallel_chunks(piece_size, (offset, edit piece) => {
+      records.copy_to(edit piece, (start + offset) / record_size)
+    })
 
-      add(pieces)
-    }
-  })
+    add(pieces)
+  }
 }

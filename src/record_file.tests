@@ -18,7 +18,7 @@ fn check_round_trip(record_size: Int, count: Int) {
 
   (records, _) = read(io.open("in"), count, by_first_byte(record_size))
   expect concat(records.runs(0, records.count)) == bytes
-  save("out", records)
+  save("out", records, none)
   expect io.read("out") == bytes
 }
 
