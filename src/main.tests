@@ -1,9 +1,10 @@
 // These tests run the real main on a simulated machine.
 import server/scenarios {
-  CommandResult, check_all_or_nothing, check_concurrent, read_file, remove_file, run_command,
-  set_disk_fault, start_command, wait, write_file,
+  CommandResult, check_all_or_nothing, check_concurrent, main_host, read_file, remove_file,
+  run_command, set_disk_fault, start_command, wait, write_file,
 }
 import sim
+import unix { SignalKind }
 import ./samples { small_board }
 
 fn with_tool(scene: fn()) {
@@ -224,6 +225,44 @@ test "two sorts at once act as if one ran after the other" with scenarios {
 
 test "whatever fails, the profile is the old one or the new one" with scenarios {
   with_tool(() => check_all_or_nothing("measure board --record 1 --size 2", reads: ["show board"]))
+}
+
+fn file_names() -> List<Text> { main_host().run_function(() => io.list_names(".")) }
+
+// The signal comes before each of the command's file operations in turn.
+test "an interrupted command ends by its signal, and leaves only whole files" with scenarios {
+  command = each(
+    "sort board in out {by_name}",
+    "sort board out out {by_name}",
+    "measure out --record 1 --size 2",
+  )
+  signal = each(SignalKind.int, :term, :hup)
+  with_tool(() => {
+    write_file("out", "1pig2cow")
+    names = file_names()
+    expect run_command(command).exit_code == 0
+    finished = read_file("out")
+
+    var operation = 1
+    loop {
+      write_file("out", "1pig2cow")
+      process = start_command(command)
+      (exit_code, sent) = sim.pause_at_file_operation(
+        operation,
+        1m,
+        () => process.wait_for_exit(1m),
+        _ => process.signal(signal),
+      )
+
+      if sent is none { break }
+      expect file_names() == names
+      expect read_file("out") == "1pig2cow" or read_file("out") == finished
+      expect exit_code == Int(signal.exit_code())
+      operation += 1
+    }
+
+    expect operation > 1
+  })
 }
 
 test "a reader that goes away ends the tool with 141" with scenarios {
