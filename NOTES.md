@@ -18,7 +18,8 @@
 3. The chosen plan fits my memory, and no plan that fits is predicted to be faster. My job is
    refused for memory only if no plan fits, and the `--memory` that's then suggested is enough.
 4. A saved profile always gives the same plan for the same job.
-5. A run that fails or is interrupted never leaves me half a file.
+5. A run that fails or is interrupted never leaves me half a file. Only a kill, a second Ctrl-C or a
+   power cut can leave a hidden `.saving~` file, which the next save to that name removes.
 6. A sort takes no more memory than its plan says, and measuring no more than is available.
 
 ## Other rules

@@ -92,7 +92,8 @@ That proof starts once the records are in pages, and stops at the call that save
   a plain sort, and the built program with Python's, using each method on up to four million
   records. By hand, slow/most_records.py sorts the most records that are allowed.
 - That passes are in fact skipped for a file that's in order, or a digit that never varies.
-- That a kill, a power cut or a failing disk leaves the old output or profile, or the new one.
+- That a kill, a power cut or a failing disk leaves the old output or profile, or the new one,
+  and that Ctrl-C also leaves no hidden file behind.
 - That a sort onto its input gives up if another program changes that file meanwhile.
 - Measuring, finding where speed falls off, the exact value of a prediction between or beyond the
   measured sizes, parsing the options, and the reports and messages.

@@ -5,6 +5,7 @@ import file_changes
 import io
 import system { Stat }
 import unix { Machine }
+import ./interruption { defer_signals }
 import ./layout { Layout, RecordSize }
 import ./measure
 import ./options { Command, JobOptions, Measure, Show }
@@ -71,7 +72,7 @@ fn run_measure(path: Path, options: Measure) -> Text {
     fail Failure.too_little_memory("measuring needs {amounts}. Try a smaller --size")
   }
 
-  io.save(path, measured.encode()) catch e { fail Failure.write_failed("{e}") }
+  defer_signals(() => io.save(path, measured.encode())) catch e { fail Failure.write_failed("{e}") }
   report.speeds(measured, records)
 }
 
@@ -119,7 +120,10 @@ fn run_sort(profile_path: Path, input: Path, output: Path, options: JobOptions) 
   }
 
   outcomes = sorter.sort(edit records, keys, job.layout, chosen, sharing)
-  record_file.save(output, records, as_read) catch e { fail Failure.write_failed("{e}") }
+  defer_signals(() => record_file.save(output, records, as_read)) catch e {
+    fail Failure.write_failed("{e}")
+  }
+
   report.comparison(job, chosen, outcomes)
 }
 
@@ -214,7 +218,7 @@ data Abandoned {}
 
 // Starts a save and abandons it, so that a mistyped folder doesn't cost minutes of work.
 fn check_can_save(path: Path) {
-  io.save_with(path, _ => fail Abandoned {}) catch e {
+  defer_signals(() => io.save_with(path, _ => fail Abandoned {})) catch e {
     if e is io.Error(reason) { fail Failure.write_failed("{reason}") }
   }
 }

@@ -3,6 +3,7 @@ import cores
 import file_changes
 import io
 import system { Stat }
+import tasks
 import ./layout { Layout }
 import ./paged { Page, PageShape, Records }
 import ./survey { Survey }
@@ -105,9 +106,9 @@ fn read_stretch(
 // If the records were read from this very file, `as_read` is how it stood then. It's only replaced
 // if it still does, since anything that was written to it meanwhile would be lost.
 pub fn save(path: Path, records: Records, as_read: Stat?) {
-  if as_read is none { return io.save_with(path, add => write(records, add)) }
+  if as_read is none { return io.save_with(path, add => write(path, records, add)) }
   file_changes.save_by_writer(path, (edit out) => {
-    write(records, bytes => out.add(bytes))
+    write(path, records, bytes => out.add(bytes))
 
     // This can take most of the run, so it comes before the last look.
     out.sync()
@@ -116,12 +117,15 @@ pub fn save(path: Path, records: Records, as_read: Stat?) {
 }
 
 // The cores gather a few pieces side by side, which are then written with one call.
-fn write(records: Records, add: fn([u8]) fails io.Error) {
+fn write(path: Path, records: Records, add: fn([u8]) fails io.Error) {
   record_size = records.shape.record_size
   piece_size = saved_piece_size / record_size * record_size
   size = records.count * record_size
   var buffer = List.filled(min(size, pieces_for_each_write * piece_size), u8(0))
   for start in 0..size by pieces_for_each_write * piece_size {
+    // Nothing else in this loop waits, so an interruption would go unnoticed until the end.
+    if not tasks.yield_now() { fail io.error(path, :canceled) }
+
     edit pieces = buffer.first_items(size - start)
     pieces.parallel_chunks(piece_size, (offset, edit piece) => {
       records.copy_to(edit piece, (start + offset) / record_size)

@@ -10,33 +10,35 @@ SIZE = 64 << 20
 SORT = [os.environ["PROGRAM"], *"sort profile in folder/out --record 8 --key-bits 8".split()]
 
 
-def is_partly_saved():
+def half_saved_file():
     try:
-        return any(entry.name != "out" and 0 < entry.stat().st_size < SIZE // 2
-                   for entry in os.scandir("folder"))
+        for entry in os.scandir("folder"):
+            if entry.name != "out" and 0 < entry.stat().st_size < SIZE // 2:
+                return open(entry.path, "rb")
     except FileNotFoundError:
-        return False
+        pass
 
 
-def exit_code_after(sent, handling):
-    """Starts the sort with this `handling` of the signal, and sends it partway through the save."""
+def interrupt(sent, handling):
+    """Starts the sort with this `handling` of the signal, and sends it partway through the save.
+    Returns the exit code, and how many bytes were written."""
     for _ in range(100):
         Path("folder/out").write_text("old")
         sort = subprocess.Popen(
             SORT, stdout=subprocess.DEVNULL, preexec_fn=lambda: signal.signal(sent, handling)
         )
         while sort.poll() is None:
-            if not is_partly_saved():
+            if not half_saved_file():
                 continue
 
             # It's held still for a second look, in case this script was slow.
             sort.send_signal(signal.SIGSTOP)
-            is_in_time = is_partly_saved()
-            if is_in_time:
+            file = half_saved_file()
+            if file:
                 sort.send_signal(sent)
             sort.send_signal(signal.SIGCONT)
-            if is_in_time:
-                return sort.wait()
+            if file:
+                return sort.wait(), file.seek(0, os.SEEK_END)
 
     raise AssertionError("no sort was caught as it saved")
 
@@ -50,10 +52,11 @@ Path("in").write_bytes(random.Random(0).randbytes(SIZE))
 subprocess.run([SORT[0], *"measure profile --record 8 --size 64K".split()], check=True)
 
 for sent in [signal.SIGINT, signal.SIGTERM, signal.SIGHUP]:
-    assert exit_code_after(sent, signal.SIG_DFL) == -sent
+    exit_code, written = interrupt(sent, signal.SIG_DFL)
+    assert exit_code == -sent and written < SIZE, (exit_code, written)
     assert sizes_left() == {"out": len("old")}, sizes_left()
 
 # A sort under nohup, or in a script's background, carries on.
 for sent in [signal.SIGINT, signal.SIGHUP]:
-    assert exit_code_after(sent, signal.SIG_IGN) == 0
+    assert interrupt(sent, signal.SIG_IGN) == (0, SIZE)
     assert sizes_left() == {"out": SIZE}, sizes_left()
