@@ -73,3 +73,7 @@ check(64, 100, 14, 8)
 check(64, 32_769, 8)
 check(128, 4, 16, passes=2, keys=mostly_zeros)
 check(128, 8, 14, 32, keys=mostly_zeros)
+
+# These went over, when nothing was counted for what the allocator keeps from earlier passes.
+check(0.29, 291, 13, 2, passes=179)
+check(2.18, 291, 13, 2, passes=179)
