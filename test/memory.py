@@ -77,3 +77,12 @@ check(128, 8, 14, 32, keys=mostly_zeros)
 # These went over, when nothing was counted for what the allocator keeps from earlier passes.
 check(0.29, 291, 13, 2, passes=179)
 check(2.18, 291, 13, 2, passes=179)
+
+# Memory is tightest where a small file's staging only just leaves room for another core.
+rng = random.Random(0)
+for _ in range(60):
+    record_size = rng.randint(64, 512)
+    bits = (rng.randint(1 * MIB, 6 * MIB) // (2 * record_size)).bit_length() - 1
+    most_passes = 8 * record_size // bits
+    passes = rng.choice([rng.randint(1, most_passes), most_passes])
+    check(rng.uniform(0.1, 4), record_size, bits, 2, passes)
