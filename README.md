@@ -86,7 +86,7 @@ That proof starts once the records are in pages, and stops at the call that save
 
 - That the whole process stays within a plan's memory (test/memory.py, on 70 KiB to 128 MiB and up
   to 16 cores), and measuring within what's available (test/measuring_memory.stet). What each core
-  is allowed was found by measuring on 64-bit Linux, and a sort can come within 1 MiB of its plan.
+  is allowed was found by measuring on 64-bit Linux, and a sort can come within 2 MiB of its plan.
 - Reading a file into pages, and writing the sorted pages out.
 - That a sort finishes without a panic. Random plans, in random numbers of parts, are compared with
   a plain sort, and the built program with Python's, using each method on up to four million

@@ -219,6 +219,10 @@ spec fn Room.suits(self, shape: PageShape, records: Size, all_waves: [Wave]) -> 
 // A run is a slice, in a list that may have room for twice as many.
 const run_size = 32
 
+// The allocator is slow to reuse the tables that a pass frees, so the process grows with each pass
+// until it levels off, a few MiB higher.
+fn allocator_growth(passes: Size) -> Size { min(passes, 96) * (64 << 10) }
+
 fn room_for(passes: [Pass], shape: PageShape, records: Size, sharing: Sharing) -> Room {
   claim passes.is_empty() or result.parts > 0
   claim every pass in passes {
@@ -259,6 +263,7 @@ fn room_for(passes: [Pass], shape: PageShape, records: Size, sharing: Sharing) -
   bookkeeping =
     2 * table_size + sharing.cores * waves.core_memory(widest) + min(extra_runs, records) * run_size
   waste = paged.huge_page_waste(records * shape.record_size, sharing.cores)
+    + allocator_growth(passes.size)
   Room {
     spare_pages,
     parts,
