@@ -52,11 +52,22 @@ def check(mebibytes, record_size, bits, block_records=0, passes=4, keys=random_k
         assert peak <= memory, f"{cores} cores took {peak / MIB:.1f} MiB:\n{run.stdout}"
 
 
+def check_swapped_files():
+    """The input is named in the profile's place."""
+    Path("in").write_bytes(bytes(64 * MIB))
+    job = "sort in profile out --record 8 --key-bits 8 --memory 13M".split()
+    command = ["time", "-f", "%M", os.environ["PROGRAM"], *job]
+    run = subprocess.run(command, capture_output=True, text=True)
+    assert run.returncode == 2 and "the profile isn't valid" in run.stderr, run.stderr
+    assert int(run.stderr.split()[-1]) << 10 <= 13 * MIB, run.stderr
+
+
 if not shutil.which("time"):
     Path(os.environ["SKIP_FILE"]).write_text("it needs GNU time")
     sys.exit()
 
 check(0.07, 8, 8)
+check_swapped_files()
 check(8, 8, 16, 128)
 check(16, 100, 14)
 check(24, 512, 14, 2)
