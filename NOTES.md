@@ -29,7 +29,8 @@
 - The output may be the input, but not the profile. It's replaced whole, so it can't be a pipe.
 - A sort fails if its input changes while it's read. One onto its input also fails, with exit code
   3, if the file changes before it's replaced. Only a change in the instant before that is missed.
-- A profile is for one size of record, and a job with another size is refused.
+- A profile is for one size of record, and a job with another size is refused. So is a profile of
+  more than 256 KiB, which is far more than `measure` writes.
 - A staging block holds the largest power of two of records that fits in 64, 256 or 1,024 bytes, if
   that's at least two. Passes that don't fit in the available memory aren't measured.
 - Each time is the median of three rounds. Sizes go down from `--size` by fours to 64 KiB, and an

@@ -194,7 +194,12 @@ fn available_memory() -> Size {
 }
 
 fn read_profile(path: Path) -> Profile {
-  saved = io.read(path) catch e { fail Failure.bad_input("{e}") }
+  saved = io.read(path, profile.max_saved_size) catch e {
+    fail Failure.bad_input(
+      if e.reason is :too_large { "the profile isn't valid: {e}" } else { "{e}" }
+    )
+  }
+
   profile.decode(saved) catch e { fail Failure.bad_input("the profile isn't valid: {e}") }
 }
 

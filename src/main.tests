@@ -58,6 +58,12 @@ test "a missing or damaged profile" with scenarios {
     write_file("other", small_board().encode().replace(`"bits": 1`, `"bits": 3`))
     expect run_command("show other")
       == refusal(2, "the profile isn't valid: a pass of one bit must be among the timings")
+
+    write_file("other", small_board().encode().pad_end(profile.max_saved_size))
+    expect run_command("show other").exit_code == 0
+    write_file("other", small_board().encode().pad_end(profile.max_saved_size + 1))
+    expect run_command("show other")
+      == refusal(2, `the profile isn't valid: "other": it's too large`)
   })
 }
 

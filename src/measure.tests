@@ -13,6 +13,16 @@ test "data sizes rise by fours, after an empty one" {
   expect counts_up_to(5, 65_536) == [0, 1, 5]
 }
 
+test "the largest profile that could be measured isn't too large to read" {
+  record_size = 1 << each(0..=16)
+  record_counts = counts_up_to(scatter.max_records, record_size)
+  nanoseconds = record_counts.map(_ => Nanoseconds(Int.max_value()))
+  timings = every_kind(record_size)
+    .map(kind => Timing { bits: kind.bits, method: kind.method, nanoseconds })
+  largest = Profile { record_size, available_memory: 1 << 56, record_counts, timings }
+  expect largest.encode().size <= profile.max_saved_size
+}
+
 test "one disturbed round doesn't change the time" { expect median([900, 12, 10]) == 12 }
 
 test "a time is for one pass, however often it's repeated" with Clock = FakeClock { step: 2 } {

@@ -27,6 +27,10 @@ pub data Profile {
 
 pub Profile is Json { is_saved = true }
 
+// A profile is read whole, and has to stay within `plan.program_memory`. A measured one is at most
+// a few tens of KiB.
+pub const max_saved_size = 256 << 10
+
 fn rises_from_zero(counts: [RecordCount]) -> Bool {
   counts.size >= 2 and counts[0] == 0 and every i in 1..counts.size { counts[i - 1] < counts[i] }
 }
