@@ -72,3 +72,10 @@ check(101, 65_536, 65_024, 4096, "big")
 check(100_001, 20, 1, 70, "big", in_order)
 check(100_001, 20, 1, 70, "little", in_order_but_the_last)
 check(400_001, 100, 3, 32, "little", mostly_one_key)
+
+# A file in /proc says that it's empty, whatever it holds. It mustn't be sorted to an empty file.
+if Path("/proc/version").exists():
+    run("measure", "bytes.json", "--record", 1, "--size", "64K")
+    job = "sort bytes.json /proc/version unsized --record 1 --key-bits 8".split()
+    assert subprocess.run([os.environ["PROGRAM"], *job]).returncode == 2
+    assert not Path("unsized").exists()
