@@ -26,6 +26,7 @@
 - A record has 1 to 65,536 bytes, a key 1 to 4,096 bits, and a file at most 4,294,967,295 records.
 - A key that doesn't fill its bytes is their low bits, in either byte order.
 - The input has to be a regular file of whole records. An empty one is sorted to an empty one.
+  One that doesn't hold what its size says, as in /proc, is refused as having changed.
 - The output may be the input, but not the profile. It's replaced whole, so it can't be a pipe.
 - A sort fails if its input changes while it's read. One onto its input also fails, with exit code
   3, if the file changes before it's replaced. Only a change in the instant before that is missed.

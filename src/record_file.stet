@@ -14,7 +14,7 @@ const pages_at_a_time = 16
 const saved_piece_size = 512 << 10
 const pieces_for_each_write = 4
 
-// The plan was made for `count` records, so it fails if the file no longer has that many.
+// The plan was made for `count` records, so it fails unless the file has just that many.
 pub fn read(file: io.File, count: Size, layout: Layout) -> (Records, Survey) {
   claim if succeeds { result.0.parts.size == 1 and result.0.is_whole() }
 
@@ -31,7 +31,9 @@ pub fn read(file: io.File, count: Size, layout: Layout) -> (Records, Survey) {
   step = pages_at_a_time * shape.size()
   starts = List.filled_by(size.ceil_div(step), index => index * step)
   whole = file.fail_if_changed(() => {
-    if file.size() != size { fail file.error(:changed) }
+    // Only a read can tell where it ends. A file in /proc says that it's empty.
+    if file.read_exact(size, 1) is not none { fail file.error(:changed) }
+
     cores.fold(
       starts,
       :in_order,
