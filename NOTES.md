@@ -10,6 +10,13 @@
   plans that saved profiles give when memory is tight.
 - **Is the memory part of the job?** We say yes. Planning by what's free at the moment would give
   one job different plans, so the default is what was free when the profile was measured.
+- **May a sort use the memory that its plan doesn't need?** We hold it to the plan's own figure,
+  which has scratch space for one core. So a pass with large staging buffers can run on fewer cores
+  than it was measured on, and take over three times its prediction, with gigabytes free. Letting
+  cores fill `--memory` would mend that, but rule 6 would then only promise `--memory`.
+- **Should `measure` refuse to replace a file that isn't a profile?** It replaces whatever it's
+  given, so naming a file of records there by mistake destroys it. Refusing would also mean that a
+  damaged profile has to be removed by hand.
 
 ## Rules that must always hold
 1. Every plan covers each bit of my key exactly once.

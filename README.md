@@ -40,6 +40,8 @@ The last command prints something like this:
 - **Predictions** cover the passes, and not reading or saving the file. They're for random keys, and
   are best near the `--size` that was measured, which defaults to 64M. Keys with a pattern can be
   much quicker or slower, and a file of a few MiB may take twice its predicted millisecond or two.
+  On several cores a pass can also take twice its prediction at any size, or more if its staging
+  buffers leave room for fewer cores than were measured.
 - **The exit code** is 1 for too little memory, 2 for a bad option, input or profile, and 3 if
   something couldn't be written.
 
@@ -88,6 +90,7 @@ That proof starts once the records are in pages, and stops at the call that save
   to 16 cores), and measuring within what's available (test/measuring_memory.stet). What each core
   is allowed was found by measuring on 64-bit Linux, and a sort can come within 2 MiB of its plan.
 - Reading a file into pages, and writing the sorted pages out.
+- That any profile which is measured is within the size limit for reading one.
 - That a sort finishes without a panic. Random plans, in random numbers of parts, are compared with
   a plain sort, and the built program with Python's, using each method on up to four million
   records. By hand, slow/most_records.py sorts the most records that are allowed.
