@@ -1,7 +1,7 @@
 // These tests run the real main on a simulated machine.
 import server/scenarios {
-  CommandResult, check_all_or_nothing, check_concurrent, main_host, read_file, remove_file,
-  run_command, set_disk_fault, start_command, wait, write_file,
+  CommandResult, check_all_or_nothing, check_concurrent, main_host, read_file, read_file_bytes,
+  remove_file, run_command, set_disk_fault, start_command, wait, write_file,
 }
 import sim
 import unix { SignalKind }
@@ -49,6 +49,34 @@ test "measure refuses before it starts" with scenarios {
     expect run_command("measure new --record 0").exit_code == 2
     expect run_command("measure new --record 8 --size lots").exit_code == 2
     expect read_file("new") is none
+  })
+}
+
+fn not_a_profile(name: Str) -> CommandResult {
+  refusal(2, "\"{name}\" isn't a profile, so remove it or choose another name")
+}
+
+const two_passes = concat([
+  `{"record_size": 8, "available_memory": 67108864, "record_counts": [0, 4], "timings": [`,
+  `{"bits": 1, "method": "direct", "nanoseconds": [1000, 2000]}, `,
+  `{"bits": 8, "method": "direct", "nanoseconds": [1000, 5000]}]}`,
+  "\n",
+])
+
+test "measure leaves a file that isn't a profile alone" with scenarios {
+  contents = each(
+    copy "delta 4\nalpha 1\ngamma 3\nbravo 2\n".bytes,
+    concat([`{"record_size": 8, "sensor": "porch"}`, "\n"]),
+    copy two_passes[..100],
+    two_passes.replace(`{"bits": 1, "method": "direct", "nanoseconds": [1000, 2000]}, `, ""),
+    copy "\n".bytes,
+  )
+  with_tool(() => {
+    write_file("mine", contents)
+    expect run_command("measure mine --record 1 --size 2") == not_a_profile("mine")
+    expect read_file_bytes("mine") == contents
+    shown = run_command("show mine")
+    expect shown.exit_code == 2 and shown.stderr.contains("isn't valid")
   })
 }
 
