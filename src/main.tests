@@ -1,4 +1,5 @@
 // These tests run the real main on a simulated machine.
+import file_details
 import server/scenarios {
   CommandResult, check_all_or_nothing, check_concurrent, main_host, read_file, read_file_bytes,
   remove_file, run_command, set_disk_fault, start_command, wait, write_file,
@@ -77,6 +78,153 @@ test "measure leaves a file that isn't a profile alone" with scenarios {
     expect read_file_bytes("mine") == contents
     shown = run_command("show mine")
     expect shown.exit_code == 2 and shown.stderr.contains("isn't valid")
+  })
+}
+
+fn unreadable(name: Str) -> CommandResult {
+  refusal(2, "\"{name}\" can't be read (access is denied), so remove it or choose another name")
+}
+
+fn make_link(target: Path, at: Path) {
+  main_host().run_function(() => file_details.make_symlink(target, at))
+}
+
+fn set_mode(path: Path, mode: u16) {
+  main_host().run_function(() => file_details.chmod(path, mode))
+}
+
+// Any bytes, or a profile that may have been spoiled.
+type Contents =
+  | bytes(List<u8>)
+  | cut_short(u8)
+  | edited(at: u8, removed: u8, added: List<u8>)
+  | padded(beyond_limit: i8)
+
+fn Contents.written(self) -> List<u8> {
+  match self {
+    :bytes(bytes) => bytes
+    :cut_short(lost) => two_passes.first_items(max(two_passes.size - lost, 0))
+    :edited(at, removed, added) => {
+      rest = two_passes.last_items(max(two_passes.size - at - removed, 0))
+      concat([two_passes.first_items(at), added, rest])
+    }
+    :padded(beyond_limit) => {
+      concat([two_passes, " ".repeat(profile.max_saved_size - two_passes.size + beyond_limit)])
+    }
+  }
+}
+
+test "measure replaces a file just if it's empty, or show accepts it" (
+  contents: Contents,
+  is_linked: Bool,
+) with scenarios {
+  with_tool(() => {
+    bytes = contents.written()
+    write_file("mine", bytes)
+    make_link("mine", "link")
+    names = file_names()
+    name = if is_linked { "link" } else { "mine" }
+    may_replace = bytes.is_empty() or run_command("show mine").exit_code == 0
+
+    measured = run_command("measure {name} --record 1 --size 2")
+    if may_replace {
+      expect measured.exit_code == 0
+      expect run_command("show mine") == CommandResult { stdout: measured.stdout }
+    } else {
+      expect measured == not_a_profile(name)
+      expect read_file_bytes("mine") == bytes
+    }
+
+    expect file_names() == names
+  })
+}
+
+test "measure refuses a file that it can't read, whatever that holds" with scenarios {
+  contents = each("", "1pig2cow", small_board().encode())
+  with_tool(() => {
+    write_file("mine", contents)
+    set_mode("mine", 0o200)
+    expect run_command("measure mine --record 1 --size 2") == unreadable("mine")
+    expect read_file("mine") == contents
+  })
+}
+
+// The file comes before each of measure's file operations in turn. Nothing can guard the last two
+// before it's replaced, which are a sync with nothing left to write, and the rename itself.
+test "measure refuses a file that's put there while it runs" with scenarios {
+  had_profile = each(false, true)
+  (mode, refused) = each(
+    (u16(0o644), not_a_profile("mine")),
+    (u16(0o444), not_a_profile("mine")),
+    (u16(0), unreadable("mine")),
+  )
+  with_tool(() => {
+    names = file_names()
+    var operation = 1, missed_at = List<Int>()
+    loop {
+      if had_profile { write_file("mine", two_passes) }
+      (measured, was_saved) = sim.pause_at_file_operation(
+        operation,
+        1m,
+        () => run_command("measure mine --record 1 --size 2"),
+        _ => {
+          is_saved = read_file_bytes("mine") is some(bytes) and bytes != two_passes
+          write_file("mine", "1pig2cow")
+          set_mode("mine", mode)
+          is_saved
+        },
+      )
+
+      if was_saved is none { break }
+      if read_file("mine") != "1pig2cow" {
+        missed_at.push(operation)
+      } else if was_saved == false {
+        expect missed_at.is_empty()
+        expect measured.exit_code == 2 and measured.stdout == ""
+        expect measured.stderr.ends_with(refused.stderr)
+      }
+
+      remove_file("mine")
+      expect file_names() == names
+      operation += 1
+    }
+
+    expect operation > 1 and missed_at.size <= 2
+  })
+}
+
+test "whichever file operation fails, measure doesn't replace records" with scenarios {
+  failing = each(0..20)
+  with_tool(() => {
+    main_host().edit_disk(disk => { disk.failing_calls = [failing] })
+    expect run_command("measure in --record 1 --size 2").exit_code != 0
+    expect read_file("in") == "1pig2cow3cat4pig5cow"
+  })
+}
+
+test "measure saves where nothing is lost, and again onto what it saved" with scenarios {
+  name = each("new", "empty", "board", "dangling")
+  with_tool(() => {
+    write_file("empty", "")
+    make_link("gone", "dangling")
+    for record_size in [1, 600] {
+      measured = run_command("measure {name} --record {record_size} --size {record_size}")
+      expect measured.exit_code == 0
+      expect run_command("show {name}") == CommandResult { stdout: measured.stdout }
+    }
+  })
+}
+
+test "measure onto what isn't a regular file" with scenarios {
+  with_tool(() => {
+    write_file("logs/monday", "alpha 1\n")
+    main_host().run_function(() => file_details.make_pipe("pipe", 0o644))
+    expect run_command("measure logs --record 8") == refusal(3, `"logs": it's a folder`)
+    expect run_command("measure in/new --record 8") == refusal(3, `"in/new": it isn't a folder`)
+    expect run_command("measure pipe --record 8")
+      == refusal(3, `"pipe": it's a pipe, a socket or a device that can't be used here`)
+    discarded = run_command("measure /dev/null --record 1 --size 2")
+    expect discarded.exit_code == 0 and discarded.stdout.contains("in one pass over 2 B")
   })
 }
 
