@@ -14,9 +14,6 @@
   which has scratch space for one core. So a pass with large staging buffers can run on fewer cores
   than it was measured on, and take over three times its prediction, with gigabytes free. Letting
   cores fill `--memory` would mend that, but rule 6 would then only promise `--memory`.
-- **Should `measure` refuse to replace a file that isn't a profile?** It replaces whatever it's
-  given, so naming a file of records there by mistake destroys it. Refusing would also mean that a
-  damaged profile has to be removed by hand.
 
 ## Rules that must always hold
 1. Every plan covers each bit of my key exactly once.
@@ -28,6 +25,10 @@
 5. A run that fails or is interrupted never leaves me half a file. Only a kill, a second Ctrl-C or a
    power cut can leave a hidden `.saving~` file, which the next save to that name removes.
 6. A sort takes no more memory than its plan says, and measuring no more than is available.
+7. `measure` never replaces or changes a file of mine unless it's empty or a valid profile. Only one
+   that's put there in the instant before it would be replaced may be missed.
+8. A refusal leaves no new file behind, hidden or not.
+9. I can always measure again onto a profile that `measure` saved.
 
 ## Other rules
 - A record has 1 to 65,536 bytes, a key 1 to 4,096 bits, and a file at most 4,294,967,295 records.
@@ -39,6 +40,9 @@
   3, if the file changes before it's replaced. Only a change in the instant before that is missed.
 - A profile is for one size of record, and a job with another size is refused. So is a profile of
   more than 256 KiB, which is far more than `measure` writes.
+- `measure` takes a file as empty only if reading it gives nothing, so one that can't be read is
+  refused even if its size is 0. A file that it refuses exits with 2 even where a save would have
+  failed with 3, as when it's read-only.
 - A staging block holds the largest power of two of records that fits in 64, 256 or 1,024 bytes, if
   that's at least two. Passes that don't fit in the available memory aren't measured.
 - Each time is the median of three rounds. Sizes go down from `--size` by fours to 64 KiB, and an

@@ -28,6 +28,12 @@ The last command prints something like this:
     3         20-31    4,096  direct  17.118 ms  15.325 ms        -10%
     total                             44.801 ms  37.079 ms        -17%
 
+- **The profile.** `measure` makes up its own data, and the name that you give it is where the
+  profile goes. It saves where there's no file, over an empty one, or over a profile that `show`
+  accepts. Any other file, even a damaged profile or one that can't be read, is refused and left as
+  it was: remove it or choose another name. A link is judged by the file that it leads to. It looks
+  before measuring and again as it saves, so only a file that's put there in the instant before it
+  would be replaced may be missed.
 - **The file** holds records of `--record` bytes. The key is an unsigned number of `--key-bits` bits
   at byte `--key-offset`. It's little-endian unless you pass `--big-endian`, which also suits text.
 - **Memory.** A plan allows for twice the file's size, 12 MiB for the program, and the scratch space
@@ -97,6 +103,8 @@ That proof starts once the records are in pages, and stops at the call that save
 - That passes are in fact skipped for a file that's in order, or a digit that never varies.
 - That a kill, a power cut or a failing disk leaves the old output or profile, or the new one,
   and that Ctrl-C also leaves no hidden file behind.
+- That `measure` replaces only an empty file or a profile, even if another file is put there while
+  it runs, and that its refusal leaves nothing behind.
 - That a sort onto its input gives up if another program changes that file meanwhile.
 - Measuring, finding where speed falls off, the exact value of a prediction between or beyond the
   measured sizes, parsing the options, and the reports and messages.

@@ -64,7 +64,7 @@ fn run(command: Command) {
 fn run_measure(path: Path, options: Measure) -> Text {
   records = records_in_size(options.size?.bytes else default_measured_size, options.record)
   available = available_memory()
-  check_can_save(path)
+  if_replaceable(path, () => check_can_save(path))
   measured = measure.measure(options.record, records, available, cores.count(), round => {
     io.print_error("measuring, round {round} of {measure.rounds}")
   }) catch e {
@@ -72,7 +72,12 @@ fn run_measure(path: Path, options: Measure) -> Text {
     fail Failure.too_little_memory("measuring needs {amounts}. Try a smaller --size")
   }
 
-  defer_signals(() => io.save(path, measured.encode())) catch e { fail Failure.write_failed("{e}") }
+  if_replaceable(path, () => {
+    defer_signals(() => save_profile(path, measured)) catch io.Error(e) {
+      fail Failure.write_failed("{e}")
+    }
+  })
+
   report.speeds(measured, records)
 }
 
@@ -201,6 +206,54 @@ fn read_profile(path: Path) -> Profile {
   }
 
   profile.decode(saved) catch e { fail Failure.bad_input("the profile isn't valid: {e}") }
+}
+
+fn save_profile(path: Path, measured: Profile) {
+  // A writer can't save to /dev/null, the only device that `check_can_save` lets through.
+  if io.stat(path)?.kind == :char_device { return io.save(path, measured.encode()) }
+
+  file_changes.save_by_writer(path, (edit out) => {
+    out.add(measured.encode())
+
+    // This can take seconds on a slow card, so it comes before the last look.
+    out.sync()
+    check_replaceable(path)
+  })
+}
+
+// Runs `save`, unless the file at `path` is refused. If the path can't even be looked up, it's left
+// to the save to say why.
+fn if_replaceable(path: Path, save: fn() fails Failure) {
+  check_replaceable(path) catch io.Error(_) {}
+  save() catch failure {
+    // The cause may be a read-only file that has just been put there.
+    if failure is :write_failed(_) {
+      check_replaceable(path) catch io.Error(_) {}
+    }
+
+    fail failure
+  }
+}
+
+// Refuses a regular file, unless it's empty or a profile. Anything else is for the save to judge.
+fn check_replaceable(path: Path) {
+  if io.stat(path)?.kind != :file { return }
+
+  // Only a read can tell that it's empty. A file in /proc says that it is.
+  contents = io.read(path, profile.max_saved_size) catch e {
+    match e.reason {
+      :missing => return
+      :too_large => fail cannot_replace(path, "isn't a profile")
+      else => fail cannot_replace(path, "can't be read ({e.reason})")
+    }
+  }
+
+  if contents.is_empty() { return }
+  _ = profile.decode(contents) catch _ { fail cannot_replace(path, "isn't a profile") }
+}
+
+fn cannot_replace(path: Path, problem: Str) -> Failure {
+  :bad_input("\"{path}\" {problem}, so remove it or choose another name")
 }
 
 // A plan depends on the input's size, so a pipe won't do.

@@ -196,9 +196,11 @@ test "measure refuses a file that's put there while it runs" with scenarios {
 test "whichever file operation fails, measure doesn't replace records" with scenarios {
   failing = each(0..20)
   with_tool(() => {
+    names = file_names()
     main_host().edit_disk(disk => { disk.failing_calls = [failing] })
-    expect run_command("measure in --record 1 --size 2").exit_code != 0
-    expect read_file("in") == "1pig2cow3cat4pig5cow"
+    expect run_command("measure in --record 1 --size 2").exit_code == 2
+    main_host().edit_disk(disk => { disk.failing_calls = [] })
+    expect read_file("in") == "1pig2cow3cat4pig5cow" and file_names() == names
   })
 }
 
@@ -405,6 +407,12 @@ test "two sorts at once act as if one ran after the other" with scenarios {
   })
 }
 
+test "two measures at once accept each other's profiles" with scenarios {
+  with_tool(() => {
+    check_concurrent("measure new --record 1 --size 2", "measure new --record 1 --size 3")
+  })
+}
+
 test "whatever fails, the profile is the old one or the new one" with scenarios {
   with_tool(() => check_all_or_nothing("measure board --record 1 --size 2", reads: ["show board"]))
 }
@@ -413,21 +421,21 @@ fn file_names() -> List<Text> { main_host().run_function(() => io.list_names("."
 
 // The signal comes before each of the command's file operations in turn.
 test "an interrupted command ends by its signal, and leaves only whole files" with scenarios {
-  command = each(
-    "sort board in out {by_name}",
-    "sort board out out {by_name}",
-    "measure out --record 1 --size 2",
+  (command, original) = each(
+    ("sort board in out {by_name}", "1pig2cow"),
+    ("sort board out out {by_name}", "1pig2cow"),
+    ("measure out --record 1 --size 2", small_board().encode()),
   )
   signal = each(SignalKind.int, :term, :hup)
   with_tool(() => {
-    write_file("out", "1pig2cow")
+    write_file("out", original)
     names = file_names()
     expect run_command(command).exit_code == 0
     finished = read_file("out")
 
     var operation = 1
     loop {
-      write_file("out", "1pig2cow")
+      write_file("out", original)
       process = start_command(command)
       (exit_code, sent) = sim.pause_at_file_operation(
         operation,
@@ -438,7 +446,7 @@ test "an interrupted command ends by its signal, and leaves only whole files" wi
 
       if sent is none { break }
       expect file_names() == names
-      expect read_file("out") == "1pig2cow" or read_file("out") == finished
+      expect read_file("out") == original or read_file("out") == finished
       expect exit_code == Int(signal.exit_code())
       operation += 1
     }
