@@ -104,7 +104,7 @@ That proof starts once the records are in pages, and stops at the call that save
 - That a kill, a power cut or a failing disk leaves the old output or profile, or the new one,
   and that Ctrl-C also leaves no hidden file behind.
 - That `measure` replaces only an empty file or a profile, even if another file is put there while
-  it runs, and that its refusal leaves nothing behind.
+  it runs, and that its refusal takes little memory and leaves nothing behind.
 - That a sort onto its input gives up if another program changes that file meanwhile.
 - Measuring, finding where speed falls off, the exact value of a prediction between or beyond the
   measured sizes, parsing the options, and the reports and messages.

@@ -81,6 +81,22 @@ test "measure leaves a file that isn't a profile alone" with scenarios {
   })
 }
 
+test "records that measure has refused can still be planned for" with scenarios {
+  with_tool(() => {
+    write_file("records", "delta 4\nalpha 1\ngamma 3\nbravo 2\n")
+    write_file("board.json", two_passes)
+    expect run_command("measure records --record 8 --size 64K") == not_a_profile("records")
+    expect run_command("plan board.json records --record 8 --key-bits 8").stdout == """
+      Records: 4 x 8 B. Key: 8 bits. Memory: 12.0 MiB of 64.0 MiB.
+
+      pass   key bits  buckets  method  predicted
+      1           0-7      256  direct   0.005 ms
+      total                              0.005 ms
+
+      """
+  })
+}
+
 fn unreadable(name: Str) -> CommandResult {
   refusal(2, "\"{name}\" can't be read (access is denied), so remove it or choose another name")
 }

@@ -62,12 +62,27 @@ def check_swapped_files():
     assert int(run.stderr.split()[-1]) << 10 <= 13 * MIB, run.stderr
 
 
+def check_measure_onto_records():
+    """A file that's far too large to read is refused at once."""
+    with open("huge", "wb") as file:
+        file.truncate(1 << 40)
+    before = os.stat("huge")
+    command = ["time", "-f", "%M", os.environ["PROGRAM"], *"measure huge --record 8".split()]
+    run = subprocess.run(command, capture_output=True, text=True, timeout=30)
+    after = os.stat("huge")
+    os.remove("huge")
+    assert run.returncode == 2 and "isn't a profile" in run.stderr, run.stderr
+    assert int(run.stderr.split()[-1]) << 10 <= 12 * MIB, run.stderr
+    assert (after.st_size, after.st_mtime_ns) == (before.st_size, before.st_mtime_ns)
+
+
 if not shutil.which("time"):
     Path(os.environ["SKIP_FILE"]).write_text("it needs GNU time")
     sys.exit()
 
 check(0.07, 8, 8)
 check_swapped_files()
+check_measure_onto_records()
 check(8, 8, 16, 128)
 check(16, 100, 14)
 check(24, 512, 14, 2)
