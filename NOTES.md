@@ -1,19 +1,12 @@
 # Notes
 
 ## Open questions about the spec
-- **What does the file hold?** The spec doesn't say. We take records of one size, with an unsigned
-  key of any number of bits at a fixed place in each.
-- **Does "fitting memory" mean that a file larger than memory has to be sorted?** We read it as a
-  limit on the plan. The sort holds the file in memory, and a job that no plan fits is refused.
-- **Should a plan allow for less than two copies of a large file?** The sort now holds little more
-  than one, but we still count two. Counting fewer would accept more jobs, and would also change the
-  plans that saved profiles give when memory is tight.
-- **Is the memory part of the job?** We say yes. Planning by what's free at the moment would give
-  one job different plans, so the default is what was free when the profile was measured.
-- **May a sort use the memory that its plan doesn't need?** We hold it to the plan's own figure,
-  which has scratch space for one core. So a pass with large staging buffers can run on fewer cores
-  than it was measured on, and take over three times its prediction, with gigabytes free. Letting
-  cores fill `--memory` would mend that, but rule 6 would then only promise `--memory`.
+None. The owner has settled these:
+- A sort stays within the memory figure that its plan prints, even if `--memory` has room for more
+  cores. That figure is what the owner goes by on a small board.
+- A file holds records of one size, with an unsigned key at a fixed place.
+- Memory is part of the job, and defaults to what was available when the profile was measured.
+- For now, a plan allows for two copies of the file, and a job that no plan fits is refused.
 
 ## Rules that must always hold
 1. Every plan covers each bit of my key exactly once.
