@@ -1,27 +1,34 @@
 # Notes
 
 ## Open questions about the spec
-None. The owner has settled these:
+- If the output is a link, which is "the output's folder"? For now it's the folder of the file that
+  the link leads to, since that's where the output is written.
+
+The owner has settled these:
 - A sort stays within the memory figure that its plan prints, even if `--memory` has room for more
   cores. That figure is what the owner goes by on a small board.
 - A file holds records of one size, with an unsigned key at a fixed place.
 - Memory is part of the job, and defaults to what was available when the profile was measured.
-- For now, a plan allows for two copies of the file, and a job that no plan fits is refused.
+- A plan allows for two copies of the file, or of its largest batch.
 
 ## Rules that must always hold
 1. Every plan covers each bit of my key exactly once.
-2. Whichever plan is used, I get the same file: all of my records, in order of their keys, and in
-   their original order where the keys are equal.
-3. The chosen plan fits my memory, and no plan that fits is predicted to be faster. My job is
-   refused for memory only if no plan fits, and the `--memory` that's then suggested is enough.
+2. Whichever plan is used, in however many batches, I get the same file: all of my records, in order
+   of their keys, and in their original order where the keys are equal.
+3. The chosen plan fits my memory. No plan that fits has fewer batches, and none with as many is
+   predicted to be faster. My job is refused for memory only if no plan fits in 1,024 batches, and
+   the `--memory` that's then suggested is enough.
 4. A saved profile always gives the same plan for the same job.
 5. A run that fails or is interrupted never leaves me half a file. Only a kill, a second Ctrl-C or a
    power cut can leave a hidden `.saving~` file, which the next save to that name removes.
-6. A sort takes no more memory than its plan says, and measuring no more than is available.
+6. A sort takes no more memory than its plan says, merging included, and measuring no more than is
+   available.
 7. `measure` never replaces or changes a file of mine unless it's empty or a valid profile. Only one
    that's put there in the instant before it would be replaced may be missed.
 8. A refusal leaves no new file behind, hidden or not.
 9. I can always measure again onto a profile that `measure` saved.
+10. Temporary data never exceeds my input's size, never harms a file of mine, and is gone when the
+    run ends, even by a failure or Ctrl-C. A job that fits whole uses none.
 
 ## Other rules
 - A record has 1 to 65,536 bytes, a key 1 to 4,096 bits, and a file at most 4,294,967,295 records.
@@ -31,6 +38,13 @@ None. The owner has settled these:
 - The output may be the input, but not the profile. It's replaced whole, so it can't be a pipe.
 - A sort fails if its input changes while it's read. One onto its input also fails, with exit code
   3, if the file changes before it's replaced. Only a change in the instant before that is missed.
+  A change between batches counts as one while it's read, and exits with 2.
+- Each batch takes the file's next records: their total divided by the number of batches, rounded
+  up. The last takes what's left. All have the same passes.
+- A pass's prediction and its actual time are sums over the batches.
+- A refusal for memory suggests enough for the largest of 1,024 batches.
+- A temporary folder that can't be used is named before anything is sorted. `plan`, and a sort
+  without batches, never look at it.
 - A profile is for one size of record, and a job with another size is refused. So is a profile of
   more than 256 KiB, which is far more than `measure` writes.
 - `measure` takes a file as empty only if reading it gives nothing, so one that can't be read is
@@ -49,4 +63,4 @@ None. The owner has settled these:
   the last fall, and never recovers. Drops with no level stretch between them are one fall.
 - Among plans with equal predicted times, each pass is the earliest in the profile that will do.
 - A pass in which every record has the same digit is skipped, and marked "nothing to move". So is
-  every pass over a file that's already in order.
+  every pass over a file that's already in order. With batches, it's marked only if all skipped it.
