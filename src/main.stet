@@ -5,6 +5,7 @@ import file_changes
 import io
 import system { Stat }
 import unix { Machine }
+import ./batches { Batches }
 import ./interruption { defer_signals }
 import ./layout { Layout, RecordSize }
 import ./measure
@@ -101,7 +102,7 @@ fn run_plan(profile_path: Path, input: Path, options: JobOptions) -> Text {
 fn run_sort(profile_path: Path, input: Path, output: Path, options: JobOptions) -> Text {
   // It only saves the records that it read, in the stable order of the key that the options name.
   claim before record_file.save(_, sorted, _) {
-    any record_file.read(_, _, layout) returned loaded {
+    any record_file.read(_, _, _, layout) returned loaded {
       is_layout_of(layout, options) and is_stable_sort(layout, sorted.all(), loaded.0.all())
     }
   }
@@ -120,7 +121,7 @@ fn run_sort(profile_path: Path, input: Path, output: Path, options: JobOptions) 
 
   sharing = sorter.sharing_for(job, chosen, cores.count())
   paged.set_up_memory(stat.size, sharing.cores)
-  var (records, keys) = record_file.read(file, job.records, job.layout) catch e {
+  var (records, keys) = record_file.read(file, Batches.new(job.records, 1), 0, job.layout) catch e {
     fail Failure.bad_input("{e}")
   }
 

@@ -4,6 +4,7 @@ import file_changes
 import io
 import system { Stat }
 import tasks
+import ./batches { Batches }
 import ./layout { Layout }
 import ./paged { Page, PageShape, Records }
 import ./survey { Survey }
@@ -14,8 +15,8 @@ const pages_at_a_time = 16
 const saved_piece_size = 512 << 10
 const pieces_for_each_write = 4
 
-// The plan was made for `count` records, so it fails unless the file has just that many.
-pub fn read(file: io.File, count: Size, layout: Layout) -> (Records, Survey) {
+// Reads one batch. It fails unless the file has just as many records as were planned for.
+pub fn read(file: io.File, batches: Batches, batch: Size, layout: Layout) -> (Records, Survey) {
   claim if succeeds { result.0.parts.size == 1 and result.0.is_whole() }
 
   // The survey is of just the records that are returned.
@@ -27,9 +28,11 @@ pub fn read(file: io.File, count: Size, layout: Layout) -> (Records, Survey) {
   }
 
   shape = paged.shape_for(layout.record_size)
-  size = count * layout.record_size
+  size = batches.records * layout.record_size
+  (first, end) =
+    (batches.start(batch) * layout.record_size, batches.end(batch) * layout.record_size)
   step = pages_at_a_time * shape.size()
-  starts = List.filled_by(size.ceil_div(step), index => index * step)
+  starts = List.filled_by((end - first).ceil_div(step), index => first + index * step)
   whole = file.fail_if_changed(() => {
     // Only a read can tell where it ends. A file in /proc says that it's empty.
     if file.read_exact(size, 1) is not none { fail file.error(:changed) }
@@ -38,12 +41,12 @@ pub fn read(file: io.File, count: Size, layout: Layout) -> (Records, Survey) {
       starts,
       :in_order,
       Stretch.empty(shape, layout),
-      start => read_stretch(file, start, min(start + step, size), shape, layout),
+      start => read_stretch(file, start, min(start + step, end), shape, layout),
       (edit so_far, take next) => so_far.extend(next),
     )
   })
 
-  whole.into_records(shape, count, layout)
+  whole.into_records(shape, batches.records_in(batch), layout)
 }
 
 // Pages that follow one another in the file, and the survey of their `count` records.

@@ -16,7 +16,7 @@ fn check_round_trip(record_size: Int, count: Int) {
   bytes = copy pattern.repeat(size.ceil_div(pattern.size))[..size]
   io.save("in", bytes)
 
-  (records, _) = read(io.open("in"), count, by_first_byte(record_size))
+  (records, _) = read(io.open("in"), Batches.new(count, 1), 0, by_first_byte(record_size))
   expect concat(records.runs(0, records.count)) == bytes
   save("out", records, none)
   expect io.read("out") == bytes
@@ -33,10 +33,16 @@ test "a file is read and saved unchanged, if it ends at or beside a seam" {
   }
 }
 
+test "a batch is read from its own place in the file" {
+  io.save("in", "1pig2cow3cat4pig5cow")
+  for batch, expected in ["1pig2cow", "3cat4pig", "5cow"] {
+    (records, _) = read(io.open("in"), Batches.new(5, 3), batch, by_first_byte(4))
+    expect concat(records.runs(0, records.count)) == expected.bytes
+  }
+}
+
 test "a file that has grown or shrunk since it was planned for is refused" {
   io.save("in", "1pig2cow")
-  expect read(io.open("in"), each(0, 1, 3), by_first_byte(4)) fails io.Error {
-    reason: :changed,
-    ..,
-  }
+  batches = Batches.new(each(0, 1, 3), 1)
+  expect read(io.open("in"), batches, 0, by_first_byte(4)) fails io.Error { reason: :changed, .. }
 }
