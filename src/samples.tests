@@ -1,5 +1,6 @@
-// A profile that's small enough to check by hand, and records in pages.
-import ./layout { DigitBits }
+// A profile that's small enough to check by hand, records in pages, and random records.
+import random
+import ./layout { ByteOrder, DigitBits, Layout }
 import ./paged { Page, PageShape, Records }
 import ./profile { Profile, Timing }
 import ./scatter { Method }
@@ -29,4 +30,25 @@ pub fn pages_of(shape: PageShape, records: [u8]) -> List<Page> {
 
 pub fn paged_records(shape: PageShape, records: [u8]) -> Records {
   Records.of_pages(shape, records.size / shape.record_size, pages_of(shape, records))
+}
+
+pub fn random_layout(edit rng: random.Rng) -> Layout {
+  record_size = 1 + rng.below(17)
+  key_offset = rng.below(record_size)
+  key_bits = 1 + rng.below(8 * (record_size - key_offset))
+  Layout { record_size, key_offset, key_bits, byte_order: ByteOrder.all[rng.below(2)] }
+}
+
+// Keys repeat often, while the bytes around them tell their records apart.
+pub fn random_records(edit rng: random.Rng, layout: Layout) -> List<u8> {
+  key_size = layout.key_bits.ceil_div(8)
+  keys = List.filled_by(1 + rng.below(20), _ => rng.bytes(key_size))
+  var records = List<u8>()
+  for _ in 0..rng.below(60) {
+    var record = rng.bytes(layout.record_size)
+    record[layout.key_offset..layout.key_offset + key_size].copy_from(keys[rng.below(keys.size)])
+    records.extend(record)
+  }
+
+  records
 }

@@ -1,8 +1,7 @@
 import random
-import ./layout { ByteOrder }
 import ./plain
 import ./plan { Choice }
-import ./samples { paged_records }
+import ./samples { paged_records, random_layout, random_records }
 
 const methods: List<Method> = [:direct, :staged(2), :staged(4), :staged(16)]
 
@@ -17,27 +16,6 @@ fn random_plan(edit rng: random.Rng, key_bits: Int) -> Plan {
   }
 
   Plan { passes, cost: 0 }
-}
-
-fn random_layout(edit rng: random.Rng) -> Layout {
-  record_size = 1 + rng.below(17)
-  key_offset = rng.below(record_size)
-  key_bits = 1 + rng.below(8 * (record_size - key_offset))
-  Layout { record_size, key_offset, key_bits, byte_order: ByteOrder.all[rng.below(2)] }
-}
-
-// Keys repeat often, while the bytes around them tell their records apart.
-fn random_records(edit rng: random.Rng, layout: Layout) -> List<u8> {
-  key_size = layout.key_bits.ceil_div(8)
-  keys = List.filled_by(1 + rng.below(20), _ => rng.bytes(key_size))
-  var records = List<u8>()
-  for _ in 0..rng.below(60) {
-    var record = rng.bytes(layout.record_size)
-    record[layout.key_offset..layout.key_offset + key_size].copy_from(keys[rng.below(keys.size)])
-    records.extend(record)
-  }
-
-  records
 }
 
 // Pages and parts are tiny, so that a few records take several waves.
