@@ -122,7 +122,7 @@ pub fn save(path: Path, records: Records, as_read: Stat?) {
 }
 
 // The cores gather a few pieces side by side, which are then written with one call.
-fn write(path: Path, records: Records, add: fn([u8]) fails io.Error) {
+pub fn write(path: Path, records: Records, add: fn([u8]) fails io.Error) {
   record_size = records.shape.record_size
   piece_size = saved_piece_size / record_size * record_size
   size = records.count * record_size

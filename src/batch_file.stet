@@ -1,0 +1,102 @@
+// Keeps sorted batches on disk, one after another in a single file, and reads them back. The file
+// has no name, so its space is freed however the program ends.
+import io
+import system { Disk, FsError, OpenFile }
+import unix { FileInfo }
+import ./batches { Batches }
+import ./layout { Layout }
+import ./paged { Records }
+import ./record_file
+
+// `beside` is a name in the folder that has the batches.
+pub type Error { beside: Path, reason: FsError }
+
+pub Error is Shown {
+  fn text(self) -> Text {
+    folder: Text = match @beside.display().cut_last('/') {
+      (_, none) => "."
+      ("", _) => "/"
+      (before, _) => before
+    }
+
+    "can't keep temporary data in \"{folder}\": {@reason}"
+  }
+}
+
+// The library asks that `folder` stays open for as long as the file does.
+pub type BatchFile {
+  pub readonly batches: Batches,
+  pub readonly layout: Layout,
+  beside: Path,
+  folder: OpenFile,
+  file: io.File,
+}
+
+// It begins as a save's hidden file for the name `beside`, and leaves any file of that name alone.
+// `file_changes.create_unnamed` would need limits that let the program edit anything.
+pub fn create(beside: Path, batches: Batches, layout: Layout) -> BatchFile {
+  name = beside.name() else fail Error { beside, reason: :invalid }
+  folder = match FileInfo.open_parent(beside, :manage) {
+    :ok(opened) => opened
+    :failed(reason) => fail Error { beside, reason }
+  }
+
+  draft = match Disk.draft(folder, name.bytes, :anything, 0o600) {
+    :ok(opened) => opened
+    :failed(reason) => fail Error { beside, reason }
+  }
+
+  if Disk.unlink(draft) is :failed(reason) { fail Error { beside, reason } }
+  BatchFile { batches, layout, beside, folder, file: io.File.of(draft, beside.display()) }
+}
+
+// Adds the next batch.
+pub fn BatchFile.add(edit self, sorted: Records) {
+  record_file.write(@beside, sorted, bytes => @file.add(bytes)) catch e { fail @error(e.reason) }
+}
+
+fn BatchFile.error(self, reason: FsError) -> Error { Error { beside: @beside, reason } }
+
+// It has the records of one batch, from the one at `first` in that batch up to `end`.
+data Window { batch: Size = 0, first: Size = 0, end: Size = 0, bytes: List<u8> }
+
+// Each batch is read through a window of its own. If there isn't memory for a record from each,
+// they share a single window.
+pub type Reader { pub readonly source: BatchFile, windows: List<Window> }
+
+// The windows take at most `memory`, or else one record.
+pub fn Reader.new(take source: BatchFile, memory: Size) -> Reader {
+  // A disk may only report a lost write now. Otherwise it could read back as other bytes.
+  source.file.sync() catch e { fail source.error(e.reason) }
+
+  (batches, record_size) = (source.batches, source.layout.record_size)
+  share = min(memory / batches.count / record_size, batches.largest)
+  (count, records) = if share == 0 { (1, 1) } else { (batches.count, share) }
+  windows = List.filled_by(count, _ => Window { bytes: List.filled(records * record_size, u8(0)) })
+  Reader { source, windows }
+}
+
+// Returns bytes that begin with the record at `index` in this batch.
+pub inline fn Reader.bytes_from(edit self, batch: Size, index: Size) -> edit [u8] fails Error {
+  edit window = @windows[if @windows.size == 1 { 0 } else { batch }]
+  if not (window.batch == batch and window.first <= index < window.end) {
+    window.load(@source, batch, index)
+  }
+
+  window.bytes[(index - window.first) * @source.layout.record_size..]
+}
+
+fn Window.load(edit self, source: BatchFile, batch: Size, first: Size) {
+  record_size = source.layout.record_size
+  count = min(@bytes.size / record_size, source.batches.records_in(batch) - first)
+  at = (source.batches.start(batch) + first) * record_size
+
+  // If the read fails, the window is left with no records.
+  (@batch, @first, @end) = (batch, first, first)
+  size = source.file.read_at(at, edit @bytes[..count * record_size]) catch e {
+    fail source.error(e.reason)
+  }
+
+  if size < count * record_size { fail source.error(:changed) }
+  @end = first + count
+}
