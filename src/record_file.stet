@@ -111,9 +111,18 @@ fn read_stretch(
 // If the records were read from this very file, `as_read` is how it stood then. It's only replaced
 // if it still does, since anything that was written to it meanwhile would be lost.
 pub fn save(path: Path, records: Records, as_read: Stat?) {
-  if as_read is none { return io.save_with(path, add => write(path, records, add)) }
+  save_with(path, as_read, add => write(path, records, add))
+}
+
+// Like `save`, with the bytes that `fill` adds.
+pub fn save_with<E>(
+  path: Path,
+  as_read: Stat?,
+  fill: fn(fn([u8]) fails io.Error) fails E | io.Error,
+) {
+  if as_read is none { return io.save_with(path, add => fill(add)) }
   file_changes.save_by_writer(path, (edit out) => {
-    write(path, records, bytes => out.add(bytes))
+    fill(bytes => out.add(bytes))
 
     // This can take most of the run, so it comes before the last look.
     out.sync()
