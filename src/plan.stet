@@ -1,6 +1,7 @@
 // Chooses how to divide a key's bits among passes.
+import ./batches { Batches }
 import ./layout { DigitBits, KeyBits, Layout, RecordSize, max_key_bits }
-import ./profile { Prediction, Profile, max_prediction }
+import ./profile { Prediction, Profile, Timing, max_prediction }
 import ./scatter { Method, RecordCount }
 
 // Room for the program itself, and for rounding its large buffers up to whole huge pages.
@@ -8,15 +9,15 @@ pub const program_memory = 12 << 20
 
 pub data Job { layout: Layout, records: RecordCount, memory: Size }
 
-// A kind of pass that the profile has timed, with its predicted time for one job.
+// A kind of pass that the profile has timed, with its predicted time for all of a job's batches.
 pub data Choice { bits: DigitBits, method: Method, cost: Prediction }
 
 pub data Pass { first_bit: Size, choice: Choice }
 
-// The passes run in this order, from the key's lowest bits to its highest.
-pub data Plan { passes: List<Pass>, cost: i128 }
+// Each batch has these passes, in this order, from the key's lowest bits to its highest.
+pub data Plan { batches: Batches, passes: List<Pass>, cost: i128 }
 
-// A sort holds the records twice at most. Its passes take turns with one scratch space, so a plan
+// A sort holds a batch twice at most. Its passes take turns with one scratch space, so a plan
 // fits exactly when each of its passes does. More cores run only in what this leaves unused.
 pub fn memory_needed(record_size: RecordSize, records: RecordCount, scratch_size: Size) -> Int {
   program_memory + 2 * records * record_size + scratch_size
@@ -26,17 +27,17 @@ fn Choice.scratch_size(self, record_size: RecordSize) -> Size {
   scatter.scratch_size(record_size, @bits, @method)
 }
 
-pub fn Choice.memory(self, job: Job) -> Int {
+pub fn Choice.memory(self, job: Job, batches: Batches) -> Int {
   spec block_records = if @method is :staged(records) { Int(records) } else { 0 }
 
-  // 12 MiB, the file twice, and for each bucket a cursor of 4 bytes and any staging block.
+  // 12 MiB, the largest batch twice, and for each bucket a cursor of 4 bytes and any staging block.
   claim result
     == (12 << 20)
-      + 2 * job.records * job.layout.record_size
+      + 2 * batches.largest * job.layout.record_size
       + (4 + block_records * job.layout.record_size) * (1 << @bits)
 
   record_size = job.layout.record_size
-  memory_needed(record_size, job.records, @scratch_size(record_size))
+  memory_needed(record_size, batches.largest, @scratch_size(record_size))
 }
 
 pub fn Plan.scratch_size(self, record_size: RecordSize) -> Size {
@@ -52,30 +53,44 @@ pub fn Plan.scratch_size(self, record_size: RecordSize) -> Size {
 }
 
 pub fn Plan.memory(self, job: Job) -> Int {
-  memory_needed(job.layout.record_size, job.records, @scratch_size(job.layout.record_size))
+  memory_needed(job.layout.record_size, @batches.largest, @scratch_size(job.layout.record_size))
 }
 
-pub fn choices_for(profile: Profile, records: RecordCount) -> List<Choice> {
+pub fn choices_for(profile: Profile, batches: Batches) -> List<Choice> {
   // No measured pass is left out of the running.
   claim result.size == profile.timings.size
   claim every i, timing in profile.timings {
     result[i].bits == timing.bits
       and result[i].method == timing.method
-      and result[i].cost == profile.predict(timing, records)
+      and result[i].cost == predict_all(profile, timing, batches)
   }
 
   profile.timings.map(timing => Choice {
     bits: timing.bits,
     method: timing.method,
-    cost: profile.predict(timing, records),
+    cost: predict_all(profile, timing, batches),
   })
 }
 
-// Returns the plan with the lowest predicted time of those that fit, or none if no plan fits.
+fn predict_all(profile: Profile, timing: Timing, batches: Batches) -> Prediction {
+  require timing.nanoseconds.size == profile.record_counts.size
+
+  earlier = batches.count - 1
+  profile.predict(timing, batches.largest) * earlier
+    + profile.predict(timing, batches.records_in(earlier))
+}
+
 pub fn choose(profile: Profile, job: Job) -> Plan? uses nothing {
   require profile.record_size == job.layout.record_size
 
-  spec choices = choices_for(profile, job.records)
+  choose_passes(profile, job, Batches.new(job.records, 1))
+}
+
+// Of the plans with these batches that fit, returns the one with the lowest predicted time.
+pub fn choose_passes(profile: Profile, job: Job, batches: Batches) -> Plan? uses nothing {
+  require profile.record_size == job.layout.record_size
+
+  spec choices = choices_for(profile, batches)
 
   claim never panics
   claim terminates
@@ -100,14 +115,16 @@ pub fn choose(profile: Profile, job: Job) -> Plan? uses nothing {
 
   // If any sequence of measured passes covers the key and fits, the plan costs no more than it.
   claim every rival: List<Choice> {
-    if rival.sum(choice => choice.bits) == job.layout.key_bits
-        and every choice in rival { choices.has(choice) and choice.memory(job) <= job.memory } {
+    if rival.sum(choice => choice.bits) == job.layout.key_bits and every choice in rival {
+      choices.has(choice) and choice.memory(job, batches) <= job.memory
+    } {
       result is some(plan) and plan.cost <= rival.sum(choice => choice.cost)
     }
   }
 
-  fitting = choices_for(profile, job.records).filter(choice => choice.memory(job) <= job.memory)
-  cheapest_plan(fitting, job.layout.key_bits)
+  fitting =
+    choices_for(profile, batches).filter(choice => choice.memory(job, batches) <= job.memory)
+  cheapest_plan(fitting, job.layout.key_bits, batches)
 }
 
 pub spec fn runs_upward(passes: [Pass], end: Int) -> Bool {
@@ -140,11 +157,12 @@ pub fn enough_mebibytes(profile: Profile, job: Job) -> Int {
     if memory >= result * 1024 * 1024 { choose(profile, Job { ..job, memory }) is not none }
   }
 
-  narrowest = choices_for(profile, job.records).first_where(choice => choice.bits == 1)
+  batches = Batches.new(job.records, 1)
+  narrowest = choices_for(profile, batches).first_where(choice => choice.bits == 1)
     else panic("every profile has a pass of one bit")
   spec bit_by_bit = one_bit_at_a_time(narrowest, job.layout.key_bits)
   prove bit_by_bit.sum(choice => choice.bits) == job.layout.key_bits
-  narrowest.memory(job).ceil_div(1 << 20)
+  narrowest.memory(job, batches).ceil_div(1 << 20)
 }
 
 spec fn one_bit_at_a_time(narrowest: Choice, bits: Int) -> [Choice] {
@@ -160,7 +178,7 @@ data Best { cost: i128, first: Choice }
 
 // A pass costs the same wherever it comes, so the rest of a cheapest plan is itself a cheapest plan
 // for fewer bits.
-fn cheapest_plan(choices: [Choice], key_bits: KeyBits) -> Plan? {
+fn cheapest_plan(choices: [Choice], key_bits: KeyBits, batches: Batches) -> Plan? {
   claim if result is some(plan) {
     runs_upward(plan.passes, key_bits)
       and (every pass in plan.passes { choices.has(pass.choice) })
@@ -191,7 +209,7 @@ fn cheapest_plan(choices: [Choice], key_bits: KeyBits) -> Plan? {
     first_bit += rest.first.bits
   }
 
-  Plan { passes, cost: total.cost }
+  Plan { batches, passes, cost: total.cost }
 }
 
 fn best_for_each_size(choices: [Choice], key_bits: KeyBits) -> List<Best?> {

@@ -1,6 +1,7 @@
 // The text that the commands print.
 import printf
 import unicode { format_table }
+import ./batches { Batches }
 import ./falloff
 import ./layout { DigitBits, RecordSize }
 import ./plan { Choice, Job, Plan }
@@ -13,7 +14,7 @@ pub fn speeds(profile: Profile, records: RecordCount) -> Text {
   require records > 0
 
   record_size = profile.record_size
-  choices = plan.choices_for(profile, records).sorted_by(choice => choice.bits)
+  choices = plan.choices_for(profile, Batches.new(records, 1)).sorted_by(choice => choice.bits)
   curves = choices.group_by(choice => method_name(record_size, choice.method))
 
   var text = "Nanoseconds for each {record_size}-byte record, in one pass over "
@@ -81,6 +82,10 @@ pub fn comparison(job: Job, chosen: Plan, outcomes: [Outcome]) -> Text {
   job_text(job, chosen) + format_table(rows, plan_alignments)
 }
 
+pub fn merging_text(time: Duration) -> Text {
+  "\nMerging and saving took {time_text(i128(time.micros()) * 1000)}.\n"
+}
+
 fn actual_cells(predicted: i128, time: Duration) -> List<Text> {
   actual = i128(time.micros()) * 1000
   if predicted == 0 { return [time_text(actual), "-"] }
@@ -95,7 +100,16 @@ fn job_text(job: Job, chosen: Plan) -> Text {
   layout = job.layout
   records = "{job.records.with_commas()} x {layout.record_size} B"
   memory = "{size_text(chosen.memory(job))} of {size_text(job.memory)}"
-  "Records: {records}. Key: {layout.key_bits.with_noun("bit", "bits")}. Memory: {memory}.\n\n"
+  "Records: {records}. Key: {layout.key_bits.with_noun("bit", "bits")}. Memory: {memory}.\n"
+    + batches_text(chosen.batches, layout.record_size)
+    + "\n"
+}
+
+fn batches_text(batches: Batches, record_size: RecordSize) -> Text {
+  if batches.count == 1 { return "" }
+  noun = if batches.largest == 1 { "record" } else { "records" }
+  sizes = "{batches.count.with_commas()} of up to {batches.largest.with_commas()} {noun}"
+  "Batches: {sizes}. Temporary space: {size_text(batches.records * record_size)}.\n"
 }
 
 // Returns a heading, a row for each pass, and the total.

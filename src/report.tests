@@ -38,6 +38,24 @@ test "predicted and actual times, side by side" {
     """
 }
 
+test "batches have a line of their own, and a pass's prediction is the sum over them" {
+  layout = Layout { record_size: 4, key_offset: 0, key_bits: 1, byte_order: :little }
+  job = Job { layout, records: 1 << 26, memory: 100 << 20 }
+  chosen = plan.choose_passes(small_board(), job, Batches.new(job.records, 6)) else panic("it fits")
+  outcomes = [Outcome { time: 100s, effect: :moved }]
+  expect comparison(job, chosen, outcomes) + merging_text(2_150_125us) == """
+    Records: 67,108,864 x 4 B. Key: 1 bit. Memory: 97.3 MiB of 100.0 MiB.
+    Batches: 6 of up to 11,184,811 records. Temporary space: 256.0 MiB.
+
+    pass   key bits  buckets  method      predicted         actual  difference
+    1           0-0        2  direct  134217.728 ms  100000.000 ms        -25%
+    total                             134217.728 ms  100000.000 ms        -25%
+
+    Merging and saving took 2150.125 ms.
+
+    """
+}
+
 test "a prediction of no time has no percentage" {
   expect actual_cells(0, 1ms) == ["1.000 ms", "-"]
 }

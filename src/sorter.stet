@@ -275,7 +275,7 @@ fn room_for(passes: [Pass], shape: PageShape, records: Size, sharing: Sharing) -
 // Of `plan.program_memory`, this much isn't there for cores to use.
 const fixed_memory = 4 << 20
 
-// A plan's memory is counted for one core and two copies of the file. More cores join in as far as
+// A plan's memory is counted for one core and two copies of a batch. More cores join in as far as
 // they fit in what that leaves over.
 pub fn sharing_for(job: Job, plan: Plan, available_cores: Cores) -> Sharing {
   claim result.cores <= available_cores
@@ -292,6 +292,6 @@ pub fn sharing_for(job: Job, plan: Plan, available_cores: Cores) -> Sharing {
 // The allowances in this were found by measuring, and test/memory.py holds the process to them.
 fn memory_used(job: Job, plan: Plan, sharing: Sharing) -> Int {
   shape = paged.shape_for(job.layout.record_size)
-  room = room_for(plan.passes, shape, job.records, sharing)
-  fixed_memory + shape.pages_for(job.records) * shape.footprint() + room.total_size
+  room = room_for(plan.passes, shape, plan.batches.largest, sharing)
+  fixed_memory + shape.pages_for(plan.batches.largest) * shape.footprint() + room.total_size
 }

@@ -1,9 +1,13 @@
 import random
+import ./batches { Batches }
 import ./plain
 import ./plan { Choice }
 import ./samples { paged_records, random_layout, random_records }
 
 const methods: List<Method> = [:direct, :staged(2), :staged(4), :staged(16)]
+
+// A sort goes by the records that it's given, and not by the plan's batches.
+fn plan_of(take passes: List<Pass>) -> Plan { Plan { batches: Batches.new(0, 1), passes, cost: 0 } }
 
 // Any way to divide the key, and not only one that a profile would favor.
 fn random_plan(edit rng: random.Rng, key_bits: Int) -> Plan {
@@ -15,7 +19,7 @@ fn random_plan(edit rng: random.Rng, key_bits: Int) -> Plan {
     first_bit += bits
   }
 
-  Plan { passes, cost: 0 }
+  plan_of(passes)
 }
 
 // Pages and parts are tiny, so that a few records take several waves.
@@ -60,7 +64,7 @@ test "a pass that moves nothing doesn't disturb the passes around it" (seed: u32
   var rng = random.new(seed)
   layout = Layout { record_size: 4, key_offset: 1, key_bits: 24, byte_order: :big }
   choice = Choice { bits: 8, method: :direct, cost: 0 }
-  plan = Plan { passes: [0, 8, 16].map(first_bit => Pass { first_bit, choice }), cost: 0 }
+  plan = plan_of([0, 8, 16].map(first_bit => Pass { first_bit, choice }))
   var records = copy "1pit2bin3pin4big".bytes
   outcomes = sort_in_pages(edit rng, edit records, layout, plan)
   expect outcomes.map(outcome => outcome.effect) == [:moved, :already_in_order, :moved]
@@ -69,7 +73,8 @@ test "a pass that moves nothing doesn't disturb the passes around it" (seed: u32
 
 fn cores_for(records: Size, bits: DigitBits, method: Method) -> Cores {
   layout = Layout { record_size: 8, key_offset: 0, key_bits: bits, byte_order: :little }
-  plan = Plan { passes: [Pass { first_bit: 0, choice: Choice { bits, method, cost: 0 } }], cost: 0 }
+  pass = Pass { first_bit: 0, choice: Choice { bits, method, cost: 0 } }
+  plan = Plan { batches: Batches.new(records, 1), passes: [pass], cost: 0 }
   sharing_for(Job { layout, records, memory: 1 << 40 }, plan, 4).cores
 }
 
