@@ -5,12 +5,14 @@ import tasks
 // A slow card may take this long to finish a write. A second Ctrl-C doesn't wait for it.
 const grace = 1m
 
+type Ending<T, E> = done(T) | failed(E)
+
 // A save writes to a hidden file, which a signal would leave behind. So while `save` runs, a signal
 // cancels it, and only ends the program once it has removed that file.
-pub fn defer_signals<E: Owned>(save: fn() fails E) {
-  (failure, received) = sockets.until_signal([:int, :term, :hup], grace, () => {
-    save() catch e { return some(e) }
-    none
+pub fn defer_signals<T: Owned, E: Owned>(save: fn() -> T fails E) -> T {
+  (ending, received) = sockets.until_signal([:int, :term, :hup], grace, () => {
+    value = save() catch e { return Ending<T, E>.failed(e) }
+    Ending<T, E>.done(value)
   })
 
   if received is some(signal) {
@@ -18,5 +20,8 @@ pub fn defer_signals<E: Owned>(save: fn() fails E) {
     tasks.quit(signal.exit_code())
   }
 
-  if take failure is some(e) { fail e }
+  match take ending {
+    :done(value) => value
+    :failed(e) => fail e
+  }
 }

@@ -2,13 +2,15 @@
 import cli
 import cores
 import file_changes
+import file_details
 import io
 import system { Stat }
 import unix { Machine }
-import ./batches { Batches }
+import ./batch_file { BatchFile, Reader }
 import ./interruption { defer_signals }
 import ./layout { Layout, RecordSize }
 import ./measure
+import ./merge { Merge }
 import ./options { Command, JobOptions, Measure, Show }
 import ./order { is_stable_sort }
 import ./paged
@@ -17,14 +19,16 @@ import ./profile { Profile }
 import ./record_file
 import ./report { size_text }
 import ./scatter { RecordCount, max_records }
-import ./sorter
+import ./sorter { Outcome }
+import ./waves { Sharing }
 
 const default_measured_size = 64 << 20
+const merging_memory = 2 << 20
 
 // Each case holds the message for the user.
 type Failure = too_little_memory(Text) | bad_input(Text) | write_failed(Text)
 
-// Files are only written by the calls that replace them whole.
+// Files are only written by the calls that replace them whole, apart from the batches' own.
 claim never uses files except [
   files.read,
   io.save,
@@ -32,6 +36,9 @@ claim never uses files except [
   file_changes.save_by_writer,
   file_changes.Writer.add,
   file_changes.Writer.sync,
+  batch_file.create,
+  BatchFile.add,
+  Reader.new,
 ]
 
 fn main() -> u8 {
@@ -120,8 +127,21 @@ fn run_sort(profile_path: Path, input: Path, output: Path, options: JobOptions) 
   check_can_save(output)
 
   sharing = sorter.sharing_for(job, chosen, cores.count())
-  paged.set_up_memory(stat.size, sharing.cores)
-  var (records, keys) = record_file.read(file, Batches.new(job.records, 1), 0, job.layout) catch e {
+  paged.set_up_memory(chosen.batches.largest * options.record, sharing.cores)
+  if chosen.batches.count > 1 {
+    var stored = {
+      beside = place_for_batches(output, options.temp)
+      defer_signals(() => batch_file.create(beside, chosen.batches, job.layout))
+    } catch e {
+      fail Failure.write_failed("{e}")
+    }
+
+    totals = sort_batches(file, stat, edit stored, chosen, sharing)
+    merging_time = merge_batches(stored, output, as_read)
+    return report.comparison(job, chosen, totals) + report.merging_text(merging_time)
+  }
+
+  var (records, keys) = record_file.read(file, chosen.batches, 0, job.layout) catch e {
     fail Failure.bad_input("{e}")
   }
 
@@ -131,6 +151,51 @@ fn run_sort(profile_path: Path, input: Path, output: Path, options: JobOptions) 
   }
 
   report.comparison(job, chosen, outcomes)
+}
+
+// Returns a name in the folder that the batches go in. No file is given that name.
+fn place_for_batches(output: Path, temp: cli.File?) -> Path {
+  if temp is some(folder) { return "{folder.path()}/scatter.batches" }
+  if is_null_device(output) { "scatter.batches" } else { file_details.resolve_link(output) }
+}
+
+// Returns each pass's outcome over all of the batches. `stat` is how the input stood at first.
+fn sort_batches(
+  input: io.File,
+  stat: Stat,
+  edit stored: BatchFile,
+  chosen: Plan,
+  sharing: Sharing,
+) -> List<Outcome> {
+  var totals = List.filled(chosen.passes.size, Outcome { time: 0s, effect: :already_in_order })
+  for batch in 0..stored.batches.count {
+    var (records, keys) = {
+      loaded = record_file.read(input, stored.batches, batch, stored.layout)
+      if input.stat() != stat { fail input.error(:changed) }
+      loaded
+    } catch e {
+      fail Failure.bad_input("{e}")
+    }
+
+    outcomes = sorter.sort(edit records, keys, stored.layout, chosen, sharing)
+    for pass, outcome in outcomes { totals[pass] = totals[pass].plus(outcome) }
+    stored.add(records) catch e { fail Failure.write_failed("{e}") }
+  }
+
+  totals
+}
+
+// Returns how long it took.
+fn merge_batches(take stored: BatchFile, output: Path, as_read: Stat?) -> Duration {
+  start = Clock.monotonic()
+  {
+    var merging = Merge.new(Reader.new(stored, merging_memory))
+    defer_signals(() => merging.save(output, as_read))
+  } catch e {
+    fail Failure.write_failed("{e}")
+  }
+
+  Clock.monotonic() - start
 }
 
 // Nothing about the machine as it is now comes in here, so a profile always gives the same plan.
@@ -210,8 +275,8 @@ fn read_profile(path: Path) -> Profile {
 }
 
 fn save_profile(path: Path, measured: Profile) {
-  // A writer can't save to /dev/null, the only device that `check_can_save` lets through.
-  if io.stat(path)?.kind == :char_device { return io.save(path, measured.encode()) }
+  // A writer can't save to /dev/null.
+  if is_null_device(path) { return io.save(path, measured.encode()) }
 
   file_changes.save_by_writer(path, (edit out) => {
     out.add(measured.encode())
@@ -272,6 +337,9 @@ fn open_input(path: Path) -> (io.File, Stat) {
 fn would_replace(output: Path, file: Path) -> Bool {
   io.is_same_file(file, output) catch e { fail Failure.write_failed("{e}") }
 }
+
+// /dev/null is the only device that `check_can_save` lets through.
+fn is_null_device(path: Path) -> Bool { io.stat(path)?.kind == :char_device }
 
 data Abandoned {}
 

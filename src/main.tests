@@ -302,11 +302,11 @@ test "jobs that can't be planned" with scenarios {
   })
 }
 
-// Two copies of the first file and a pass of one bit come to exactly 1 MiB.
+// Two copies of the first file's batch and a pass of one bit come to exactly 1 MiB.
 test "the --memory that a refusal suggests is accepted" with scenarios {
   with_tool(() => {
     for (records, option) in [(131_071, "--memory 13M"), (131_072, "--memory 14M")] {
-      write_file("in", "1pig".repeat(records))
+      main_host().run_function(() => io.open_to_write("in").resize(1024 * records * 4))
       expect run_command("plan board in {by_name} --memory 1M")
         == refusal(1, "no plan fits in 1.0 MiB. {option} would be enough")
       expect run_command("plan board in {by_name} {option}").exit_code == 0
@@ -326,6 +326,23 @@ test "sort writes the same file whichever plan its memory allows" with scenarios
     }
 
     expect read_file("in") == "1pig2cow3cat4pig5cow"
+  })
+}
+
+// The least memory in which each batch has this many records.
+fn batches_of(records: Int) -> Text { "--memory {plan.program_memory + 2 * 4 * records + 8}" }
+
+test "sort writes the same file in any number of batches, and leaves nothing else" with scenarios {
+  (records, count) = each((1, 5), (2, 3), (3, 2))
+  output = each("out", "in")
+  with_tool(() => {
+    write_file("out", "old")
+    names = file_names()
+    sorted = run_command("sort board in {output} {by_name} {batches_of(records)}")
+    expect sorted.exit_code == 0 and sorted.stderr == ""
+    expect sorted.stdout.lines()[1].starts_with("Batches: {count} of up to {records} record")
+    expect sorted.stdout.contains("%\n\nMerging and saving took ")
+    expect read_file(output) == sorted_by_name and file_names() == names
   })
 }
 

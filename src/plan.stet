@@ -1,5 +1,5 @@
 // Chooses how to divide a key's bits among passes.
-import ./batches { Batches }
+import ./batches { Batches, max_batches }
 import ./layout { DigitBits, KeyBits, Layout, RecordSize, max_key_bits }
 import ./profile { Prediction, Profile, Timing, max_prediction }
 import ./scatter { Method, RecordCount }
@@ -80,10 +80,15 @@ fn predict_all(profile: Profile, timing: Timing, batches: Batches) -> Prediction
     + profile.predict(timing, batches.records_in(earlier))
 }
 
+// Returns the quickest of the plans that fit with the fewest batches, or none if no plan fits.
 pub fn choose(profile: Profile, job: Job) -> Plan? uses nothing {
   require profile.record_size == job.layout.record_size
 
-  choose_passes(profile, job, Batches.new(job.records, 1))
+  for count in 1..=max_batches {
+    if choose_passes(profile, job, Batches.new(job.records, count)) is some(plan) { return plan }
+  }
+
+  none
 }
 
 // Of the plans with these batches that fit, returns the one with the lowest predicted time.
@@ -148,7 +153,7 @@ pub proof fn each_pass_follows_on(passes: [Pass], end: Int) {
   }
 }
 
-// Returns a number of MiB in which the job has a plan: one that takes a bit at a time.
+// Returns a number of MiB in which the job has a plan: the most batches, and a bit at a time.
 pub fn enough_mebibytes(profile: Profile, job: Job) -> Int {
   require profile.record_size == job.layout.record_size
 
@@ -157,7 +162,7 @@ pub fn enough_mebibytes(profile: Profile, job: Job) -> Int {
     if memory >= result * 1024 * 1024 { choose(profile, Job { ..job, memory }) is not none }
   }
 
-  batches = Batches.new(job.records, 1)
+  batches = Batches.new(job.records, max_batches)
   narrowest = choices_for(profile, batches).first_where(choice => choice.bits == 1)
     else panic("every profile has a pass of one bit")
   spec bit_by_bit = one_bit_at_a_time(narrowest, job.layout.key_bits)

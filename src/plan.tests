@@ -26,13 +26,16 @@ test "the quickest pass for each bit isn't always part of the quickest plan" {
   expect summary(choose(profile, job_of(1))) == "0+1 direct = 100"
 }
 
-test "less memory takes away the staging, then the fan-out, and then the plan" {
+test "less memory takes away the staging, then the fan-out, and then the single batch" {
   profile = profile_of([(1, :direct, 10), (2, :direct, 15), (2, :staged(4), 11)])
   expect summary(choose(profile, job_of(2, 144))) == "0+2 staged(4) = 110"
   expect summary(choose(profile, job_of(2, 143))) == "0+2 direct = 150"
   expect summary(choose(profile, job_of(2, 16))) == "0+2 direct = 150"
   expect summary(choose(profile, job_of(2, 15))) == "0+1 direct, 1+1 direct = 200"
-  expect summary(choose(profile, job_of(2, 7))) == "none"
+  expect choose(profile, job_of(2, 8))?.batches.count == 1
+  expect choose(profile, job_of(2, 7))?.batches.count == 2
+  expect choose(profile, job_of(2, 8 - 144))?.batches.count == 10
+  expect summary(choose(profile, job_of(2, 7 - 144))) == "none"
 }
 
 test "a tie goes to the pass that the profile lists first" {
@@ -65,6 +68,21 @@ test "the chosen plan costs what the best of all plans does" (seed: u32) {
 
   key_bits = 1 + rng.below(9)
   scratch_size = rng.below(4 << rng.below(10))
-  plan = choose(profile_of(rows), job_of(key_bits, scratch_size))
+  plan = choose_passes(profile_of(rows), job_of(key_bits, scratch_size), Batches.new(10, 1))
   expect plan.map(chosen => Int(chosen.cost)) == lowest_cost(rows, key_bits, scratch_size)
+}
+
+test "the plan has the fewest batches that any plan fits, however slow that makes it" (seed: u32) {
+  var rng = random.new(seed)
+  var rows: List<(DigitBits, Method, Int)> = [(1, :staged(4), rng.below(400))]
+  for bits in 2..=5 { rows.push((bits, :direct, rng.below(40))) }
+
+  key_bits = 1 + rng.below(9)
+  spare = rng.below(260) - 160
+  fewest = List.filled_by(10, index => index + 1).filter_map(count => {
+    (count, try lowest_cost(rows, key_bits, spare + 160 - 16 * ((10 + count - 1) / count)))
+  })
+
+  plan = choose(profile_of(rows), job_of(key_bits, spare))
+  expect plan.map(chosen => (Int(chosen.batches.count), Int(chosen.cost))) == fewest.first()
 }

@@ -11,6 +11,14 @@ pub type Effect = moved | already_in_order
 
 pub data Outcome { time: Duration, effect: Effect }
 
+// A pass's outcome over two batches.
+pub fn Outcome.plus(self, other: Outcome) -> Outcome {
+  Outcome {
+    time: @time + other.time,
+    effect: if @effect is :moved { :moved } else { other.effect },
+  }
+}
+
 // Returns an outcome for each of the plan's passes. `keys` is the survey of the records.
 pub fn sort(
   edit records: Records,
