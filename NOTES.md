@@ -57,8 +57,9 @@ The owner has settled these:
   largest, each record costs what it did there.
 - In each round, a fan-out's methods share one count of the records, and each is charged its time.
 - The number of cores is no part of a profile or a plan. A sort uses as many as fit in its plan's
-  memory, so a file with many buckets, large staging buffers or very many passes may get fewer than
-  were measured. Measuring uses as many as fit beside the scratch space of its hungriest pass.
+  memory, so a file with many buckets, large staging buffers, very many passes or small batches may
+  get fewer than were measured. Measuring uses as many as fit beside the scratch space of its
+  hungriest pass.
 - Speed "falls off" at the fan-out where it has dropped by more than a quarter from its best since
   the last fall, and never recovers. Drops with no level stretch between them are one fall.
 - Among plans with equal predicted times, each pass is the earliest in the profile that will do.

@@ -57,6 +57,14 @@ pub fn BatchFile.add(edit self, sorted: Records) {
 
 fn BatchFile.error(self, reason: FsError) -> Error { Error { beside: @beside, reason } }
 
+// Longer reads would gain little, even on a card.
+const largest_window = 256 << 10
+
+// The memory to read the batches back with. It comes from what sorting them has freed.
+pub fn BatchFile.reading_memory(self) -> Size {
+  min((1 << 20) + @batches.largest * @layout.record_size / 2, @batches.count * largest_window)
+}
+
 // It has the records of one batch, from the one at `first` in that batch up to `end`.
 data Window { batch: Size = 0, first: Size = 0, end: Size = 0, bytes: List<u8> }
 

@@ -23,7 +23,6 @@ import ./sorter { Outcome }
 import ./waves { Sharing }
 
 const default_measured_size = 64 << 20
-const merging_memory = 2 << 20
 
 // Each case holds the message for the user.
 type Failure = too_little_memory(Text) | bad_input(Text) | write_failed(Text)
@@ -189,7 +188,8 @@ fn sort_batches(
 fn merge_batches(take stored: BatchFile, output: Path, as_read: Stat?) -> Duration {
   start = Clock.monotonic()
   {
-    var merging = Merge.new(Reader.new(stored, merging_memory))
+    memory = stored.reading_memory()
+    var merging = Merge.new(Reader.new(stored, memory))
     defer_signals(() => merging.save(output, as_read))
   } catch e {
     fail Failure.write_failed("{e}")

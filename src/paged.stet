@@ -3,6 +3,7 @@
 part proofs/paged
 
 import cores
+import ./batches { Batches }
 import ./layout { RecordSize }
 import ./order { Record, record_at, split, split_runs }
 
@@ -106,6 +107,14 @@ pub fn huge_page_waste(data_size: Size, core_count: Size) -> Size {
 pub fn set_up_memory(data_size: Size, core_count: Size) {
   cores.at_most(core_count)
   if suits_huge_pages(data_size) { cores.use_huge_pages() }
+}
+
+pub type PageMakers = this_core | all_cores
+
+// A freed page is only reused by the core that made it. If all cores made pages, each would keep
+// its largest share of any batch, and together they'd outgrow the plan.
+pub fn page_makers(batches: Batches) -> PageMakers {
+  if batches.count == 1 { :all_cores } else { :this_core }
 }
 
 // A stretch of records that was scattered by itself. `ends` has the place where each bucket ends.

@@ -37,6 +37,10 @@ pub fn read(file: io.File, batches: Batches, batch: Size, layout: Layout) -> (Re
     // Only a read can tell where it ends. A file in /proc says that it's empty.
     if file.read_exact(size, 1) is not none { fail file.error(:changed) }
 
+    if paged.page_makers(batches) is :this_core {
+      return read_stretch(file, first, end, shape, layout)
+    }
+
     cores.fold(
       starts,
       :in_order,

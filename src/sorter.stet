@@ -1,4 +1,5 @@
 // Carries out a plan, and times each of its passes.
+import ./batches { BatchCount }
 import ./layout { Digit, DigitBits, Layout }
 import ./order { Record, has_same_ties, is_in_order, is_stable_sort, scattered }
 import ./paged { PageShape, Part, Records, page_count, released_count }
@@ -38,8 +39,9 @@ pub fn sort(
   spec input = records.all()
   proof each_pass_follows_on(plan.passes, layout.key_bits)
   needed = plan.passes.filter(pass => not keys.can_skip(pass.first_bit, pass.choice.bits))
-  room = room_for(needed, records.shape, records.count, sharing)
-  var workspace = Workspace.new(records.shape, room.spare_pages, room.staging_size)
+  room = room_for(needed, records.shape, records.count, plan.batches.count, sharing)
+  makers = paged.page_makers(plan.batches)
+  var workspace = Workspace.new(records.shape, room.spare_pages, room.staging_size, makers)
   var outcomes = List<Outcome>()
   for index, pass in plan.passes {
     invariant records.shape == old records.shape and records.count == old records.count
@@ -231,7 +233,13 @@ const run_size = 32
 // until it levels off, a few MiB higher.
 fn allocator_growth(passes: Size) -> Size { min(passes, 96) * (64 << 10) }
 
-fn room_for(passes: [Pass], shape: PageShape, records: Size, sharing: Sharing) -> Room {
+fn room_for(
+  passes: [Pass],
+  shape: PageShape,
+  records: Size,
+  batches: BatchCount,
+  sharing: Sharing,
+) -> Room {
   claim passes.is_empty() or result.parts > 0
   claim every pass in passes {
     if sharing.waves(shape, records, pass.choice.bits) returns all_waves {
@@ -268,10 +276,16 @@ fn room_for(passes: [Pass], shape: PageShape, records: Size, sharing: Sharing) -
   spare_pages = min(wave_pages + parts, shape.pages_for(records))
 
   // A pass reads the tables of the one before it while it makes its own.
-  bookkeeping =
-    2 * table_size + sharing.cores * waves.core_memory(widest) + min(extra_runs, records) * run_size
+  tables = 2 * table_size + min(extra_runs, records) * run_size
+  bookkeeping = tables + sharing.cores * waves.core_memory(widest)
+
+  // Over many batches, each core may at some time make the others' tables too, and keep that
+  // memory.
+  all_tables = tables + sharing.cores * waves.bucket_memory(widest)
+  kept = if batches == 1 { 0 } else { (sharing.cores - 1) * all_tables }
   waste = paged.huge_page_waste(records * shape.record_size, sharing.cores)
-    + allocator_growth(passes.size)
+    + allocator_growth(passes.size * batches)
+    + kept
   Room {
     spare_pages,
     parts,
@@ -300,6 +314,6 @@ pub fn sharing_for(job: Job, plan: Plan, available_cores: Cores) -> Sharing {
 // The allowances in this were found by measuring, and test/memory.py holds the process to them.
 fn memory_used(job: Job, plan: Plan, sharing: Sharing) -> Int {
   shape = paged.shape_for(job.layout.record_size)
-  room = room_for(plan.passes, shape, plan.batches.largest, sharing)
+  room = room_for(plan.passes, shape, plan.batches.largest, plan.batches.count, sharing)
   fixed_memory + shape.pages_for(plan.batches.largest) * shape.footprint() + room.total_size
 }

@@ -5,7 +5,9 @@ part proofs/waves
 import parallel
 import ./layout { Digit, DigitBits, RecordSize }
 import ./order { Record, bucket_start, in_bucket, scattered, split_runs }
-import ./paged { Page, PageShape, Part, Records, page_count, released_count, resident_buffer }
+import ./paged {
+  Page, PageMakers, PageShape, Part, Records, page_count, released_count, resident_buffer,
+}
 import ./scatter { Method }
 
 // Small parts are quicker to write, but the next pass pays for each bucket of each part. So parts
@@ -95,7 +97,8 @@ fn Sharing.wave_from(self, shape: PageShape, first: Size, records: Size, part_pa
 
 // The memory that a core may take besides its staging: its stack and its allocator's slack, and a
 // few cursors and runs for each bucket.
-pub fn core_memory(bits: DigitBits) -> Size { (1 << 20) + (40 << bits) }
+pub fn core_memory(bits: DigitBits) -> Size { (1 << 20) + bucket_memory(bits) }
+pub fn bucket_memory(bits: DigitBits) -> Size { 40 << bits }
 
 // Cores that write to the same cache line slow each other down, so this is left between them.
 const gap = 128
@@ -220,12 +223,18 @@ pub type Workspace {
   pub readonly staging: List<u8>,
 }
 
-pub fn Workspace.new(shape: PageShape, spare_pages: Size, staging_size: Size) -> Workspace {
-  Workspace {
-    shape,
-    spare: parallel.filled_by(spare_pages, _ => resident_buffer(shape.size())),
-    staging: resident_buffer(staging_size),
+pub fn Workspace.new(
+  shape: PageShape,
+  spare_pages: Size,
+  staging_size: Size,
+  makers: PageMakers = :all_cores,
+) -> Workspace {
+  spare = match makers {
+    :this_core => List.filled_by(spare_pages, _ => resident_buffer(shape.size()))
+    :all_cores => parallel.filled_by(spare_pages, _ => resident_buffer(shape.size()))
   }
+
+  Workspace { shape, spare, staging: resident_buffer(staging_size) }
 }
 
 // Scatters each part into spare pages. The newest go first, as they're likeliest to be in a cache.
