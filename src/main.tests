@@ -6,6 +6,8 @@ import server/scenarios {
 }
 import sim
 import unix { SignalKind }
+import ./layout { DigitBits }
+import ./profile { Nanoseconds, Timing }
 import ./samples { small_board }
 
 fn with_tool(scene: fn()) {
@@ -343,6 +345,149 @@ test "sort writes the same file in any number of batches, and leaves nothing els
     expect sorted.stdout.lines()[1].starts_with("Batches: {count} of up to {records} record")
     expect sorted.stdout.contains("%\n\nMerging and saving took ")
     expect read_file(output) == sorted_by_name and file_names() == names
+  })
+}
+
+const ten_lines =
+  "d 00001\na 00002\nd 00003\nb 00004\na 00005\n" + "c 00006\nb 00007\nd 00008\na 00009\nc 00010\n"
+
+fn write_board(record_size: Int, counts: [RecordCount], rows: [(DigitBits, List<Nanoseconds>)]) {
+  timings = rows.map(((bits, nanoseconds)) => Timing { bits, method: :direct, nanoseconds })
+  board = Profile { record_size, available_memory: 64 << 20, record_counts: counts, timings }
+  write_file("board", board.encode())
+}
+
+test "a job is only put in batches if it doesn't fit whole, though they'd be quicker"
+    with scenarios {
+  with_tool(() => {
+    write_board(8, [0, 2, 8], [(1, [1000, 3000, 9000]), (4, [2000, 4000, 16_000])])
+    write_file("in", ten_lines)
+    job = "--record 8 --key-bits 4 --temp nowhere"
+    expect run_command("plan board in {job} --memory 12583080").stdout == """
+      Records: 10 x 8 B. Key: 4 bits. Memory: 12.0 MiB of 12.0 MiB.
+
+      pass   key bits  buckets  method  predicted
+      1           0-0        2  direct   0.011 ms
+      2           1-1        2  direct   0.011 ms
+      3           2-2        2  direct   0.011 ms
+      4           3-3        2  direct   0.011 ms
+      total                              0.045 ms
+
+      """
+    expect run_command("plan board in {job} --memory 12583079").stdout == """
+      Records: 10 x 8 B. Key: 4 bits. Memory: 12.0 MiB of 12.0 MiB.
+      Batches: 2 of up to 5 records. Temporary space: 80 B.
+
+      pass   key bits  buckets  method  predicted
+      1           0-3       16  direct   0.020 ms
+      total                              0.020 ms
+
+      """
+    expect run_command("sort board in out {job} --memory 12583079")
+      == no_temporary_space("nowhere", "no such file or folder")
+    expect run_command("sort board in out --record 8 --key-bits 4 --memory 12582935")
+      == refusal(1, "no plan fits in 12.0 MiB. --memory 13M would be enough")
+    expect read_file("out") is none
+
+    whole = run_command("sort board in out {job} --memory 12583080")
+    expect whole.exit_code == 0 and not whole.stdout.contains("Merging")
+  })
+}
+
+test "a short last batch has a prediction of its own" with scenarios {
+  with_tool(() => {
+    write_board(8, [0, 2, 4], [(2, [6000, 7000, 9000]), (1, [1000, 1000, 5000])])
+    write_file("in", ten_lines)
+    expect run_command("plan board in --record 8 --key-bits 2 --memory 12582992").stdout == """
+      Records: 10 x 8 B. Key: 2 bits. Memory: 12.0 MiB of 12.0 MiB.
+      Batches: 3 of up to 4 records. Temporary space: 80 B.
+
+      pass   key bits  buckets  method  predicted
+      1           0-0        2  direct   0.011 ms
+      2           1-1        2  direct   0.011 ms
+      total                              0.022 ms
+
+      """
+  })
+}
+
+test "a job may have 1,024 batches, and no more" with scenarios {
+  with_tool(() => {
+    write_board(1, [0, 1], [(1, [1000, 2000])])
+    command = "plan board in --record 1 --key-bits 1 --memory 12582922"
+    write_file("in", "ab".repeat(512))
+    expect run_command(command).stdout == """
+      Records: 1,024 x 1 B. Key: 1 bit. Memory: 12.0 MiB of 12.0 MiB.
+      Batches: 1,024 of up to 1 record. Temporary space: 1.0 KiB.
+
+      pass   key bits  buckets  method  predicted
+      1           0-0        2  direct   2.048 ms
+      total                              2.048 ms
+
+      """
+    write_file("in", "ab".repeat(512) + "a")
+    expect run_command(command)
+      == refusal(1, "no plan fits in 12.0 MiB. --memory 13M would be enough")
+  })
+}
+
+test "a pass has nothing to move only if every batch skipped it" with scenarios {
+  (input, is_marked) =
+    each(("0...1...0...1...", true), ("1...0...0...1...", false), ("0...1...1...0...", false))
+  with_tool(() => {
+    write_file("in", input)
+    sorted = run_command("sort board in out --record 4 --key-bits 1 {batches_of(2)}")
+    expect sorted.stdout.contains("nothing to move") == is_marked
+    expect read_file("out") == "0...0...1...1..."
+  })
+}
+
+fn no_temporary_space(folder: Str, reason: Str) -> CommandResult {
+  refusal(3, "can't keep temporary data in \"{folder}\": {reason}")
+}
+
+test "a temporary folder that can't be used is named" with scenarios {
+  (folder, reason) = each(("in", "it isn't a folder"), ("locked", "access is denied"))
+  with_tool(() => {
+    write_file("locked/mine", "")
+    set_mode("locked", 0o555)
+    names = file_names()
+    expect run_command("sort board in out {by_name} {batches_of(2)} --temp {folder}")
+      == no_temporary_space(folder, reason)
+    expect file_names() == names
+  })
+}
+
+test "a full disk shows which folder has the batches, and the old output stays" with scenarios {
+  (operands, folder) =
+    each(("far/out", "far"), ("link", "far"), ("/dev/null", "."), ("far/out --temp /tmp", "/tmp"))
+  with_tool(() => {
+    write_file("far/out", "old")
+    make_link("far/out", "link")
+    names = file_names()
+    main_host().edit_disk(disk => { disk.free_bytes = 19 })
+    expect run_command("sort board in {operands} {by_name} {batches_of(2)}")
+      == no_temporary_space(folder, "the disk is full")
+    expect read_file("far/out") == "old" and file_names() == names
+  })
+}
+
+test "the batches need just the input's size, and give it back" with scenarios {
+  with_tool(() => {
+    main_host().edit_disk(disk => { disk.free_bytes = 20 })
+    for records in 1..=3 {
+      expect run_command("sort board in /dev/null {by_name} {batches_of(records)}").exit_code == 0
+    }
+  })
+}
+
+test "the batches don't harm a file that has the name they're kept beside" with scenarios {
+  operands = each("/dev/null", "out --temp .")
+  with_tool(() => {
+    write_file("scatter.batches", "mine")
+    set_mode("scatter.batches", 0o444)
+    expect run_command("sort board in {operands} {by_name} {batches_of(2)}").exit_code == 0
+    expect read_file("scatter.batches") == "mine"
   })
 }
 

@@ -71,6 +71,11 @@ test "a pass that moves nothing doesn't disturb the passes around it" (seed: u32
   expect records == "4big2bin3pin1pit".bytes
 }
 
+test "a pass's time is its sum over the batches" {
+  expect Outcome { time: 2ms, effect: :moved }.plus(Outcome { time: 3ms, effect: :moved })
+    == Outcome { time: 5ms, effect: :moved }
+}
+
 fn cores_for(records: Size, bits: DigitBits, method: Method) -> Cores {
   layout = Layout { record_size: 8, key_offset: 0, key_bits: bits, byte_order: :little }
   pass = Pass { first_bit: 0, choice: Choice { bits, method, cost: 0 } }
