@@ -530,7 +530,8 @@ test "a sort that's refused writes nothing" with scenarios {
 
 test "whatever fails, a file that's sorted onto itself is the old one or the new one"
     with scenarios {
-  with_tool(() => { check_all_or_nothing("sort board in in {by_name}") })
+  memory = each("", batches_of(2))
+  with_tool(() => { check_all_or_nothing("sort board in in {by_name} {memory}") })
 }
 
 test "a record that's added while a file is sorted onto itself isn't lost" with scenarios {
@@ -555,6 +556,7 @@ test "a sort onto its input doesn't undo another program's change" with scenario
     ("1yak2cow3cat4pig5cow", "3cat2cow5cow4pig1yak"),
   )
   is_new_file = each(false, true)
+  memory = each("", batches_of(2))
   with_tool(() => {
     var operation = 1, undone_at = List<Int>()
     loop {
@@ -562,7 +564,7 @@ test "a sort onto its input doesn't undo another program's change" with scenario
       (_, change) = sim.pause_at_file_operation(
         operation,
         1m,
-        () => run_command("sort board in in {by_name}"),
+        () => run_command("sort board in in {by_name} {memory}"),
         _ => {
           wait(1s)
           if is_new_file { remove_file("in") }
@@ -585,6 +587,83 @@ test "two sorts at once act as if one ran after the other" with scenarios {
   })
 }
 
+test "two sorts can keep their batches in one folder at once" with scenarios {
+  options = each(batches_of(3), "{batches_of(3)} --temp /tmp")
+  other = each("out", "other")
+  with_tool(() => {
+    check_concurrent(
+      "sort board in out {by_name} {options}",
+      "sort board in {other} --record 4 --key-bits 8 {options}",
+    )
+  })
+}
+
+// The change comes before each of the sort's file operations in turn, and alters every batch.
+test "a change between batches never gives a mix of the old file and the new" with scenarios {
+  with_tool(() => {
+    var operation = 1, outputs = List<Text>()
+    loop {
+      write_file("in", "1pig2cow3cat4pig5cow")
+      write_file("out", "old")
+      (sorted, change) = sim.pause_at_file_operation(
+        operation,
+        1m,
+        () => run_command("sort board in out {by_name} {batches_of(2)}"),
+        _ => {
+          wait(1s)
+          write_file("in", "1yak2cow3ant4pig5bee")
+        },
+      )
+
+      if change is none { break }
+      if read_file("out") == "old" {
+        expect sorted == refusal(2, `"in": it has changed since it was read`)
+      } else {
+        expect sorted.exit_code == 0
+      }
+
+      outputs.push(read_file("out") else "missing")
+      operation += 1
+    }
+
+    outputs.dedup()
+    expect outputs == ["3ant5bee2cow4pig1yak", "old", sorted_by_name]
+  })
+}
+
+test "whichever file operation fails, batches give the right output or the old one" with scenarios {
+  command = "sort board in out {by_name} {batches_of(2)}"
+  with_tool(() => {
+    write_file("out", "old")
+    names = file_names()
+    var temporary_failures = 0
+    for failing in 0..80 {
+      write_file("out", "old")
+      main_host().edit_disk(disk => { disk.failing_calls = [failing] })
+      sorted = run_command(command)
+      main_host().edit_disk(disk => { disk.failing_calls = [] })
+      if sorted.exit_code == 0 {
+        expect read_file("out") == sorted_by_name and file_names() == names
+      } else if read_file("out") != "old" {
+        // A save can still fail to sync the folder, once the output has been replaced.
+        expect read_file("out") == sorted_by_name
+        expect sorted == refusal(3, `"out": the system reported an error`)
+      }
+
+      if sorted.stderr.contains("temporary data") {
+        expect sorted == no_temporary_space(".", "the system reported an error")
+        expect file_names().all(name => names.has(name) or read_file(name) == "")
+        temporary_failures += 1
+      }
+
+      // If the disk failed just as a hidden file was to be removed, the next run removes it.
+      expect run_command(command).exit_code == 0 and file_names() == names
+    }
+
+    expect temporary_failures > 0
+  })
+}
+
 test "two measures at once accept each other's profiles" with scenarios {
   with_tool(() => {
     check_concurrent("measure new --record 1 --size 2", "measure new --record 1 --size 3")
@@ -602,6 +681,8 @@ test "an interrupted command ends by its signal, and leaves only whole files" wi
   (command, original) = each(
     ("sort board in out {by_name}", "1pig2cow"),
     ("sort board out out {by_name}", "1pig2cow"),
+    ("sort board in out {by_name} {batches_of(2)}", "1pig2cow"),
+    ("sort board out out {by_name} {batches_of(1)} --temp .", "1pig2cow"),
     ("measure out --record 1 --size 2", small_board().encode()),
   )
   signal = each(SignalKind.int, :term, :hup)

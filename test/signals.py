@@ -8,6 +8,7 @@ from pathlib import Path
 
 SIZE = 64 << 20
 SORT = [os.environ["PROGRAM"], *"sort profile in folder/out --record 8 --key-bits 8".split()]
+IN_BATCHES = ["--memory", "30M"]
 
 
 def half_saved_file():
@@ -19,13 +20,15 @@ def half_saved_file():
         pass
 
 
-def interrupt(sent, handling):
+def interrupt(sent, handling, options=()):
     """Starts the sort with this `handling` of the signal, and sends it partway through the save.
     Returns the exit code, and how many bytes were written."""
     for _ in range(100):
         Path("folder/out").write_text("old")
         sort = subprocess.Popen(
-            SORT, stdout=subprocess.DEVNULL, preexec_fn=lambda: signal.signal(sent, handling)
+            [*SORT, *options],
+            stdout=subprocess.DEVNULL,
+            preexec_fn=lambda: signal.signal(sent, handling),
         )
         while sort.poll() is None:
             if not half_saved_file():
@@ -52,9 +55,10 @@ Path("in").write_bytes(random.Random(0).randbytes(SIZE))
 subprocess.run([SORT[0], *"measure profile --record 8 --size 64K".split()], check=True)
 
 for sent in [signal.SIGINT, signal.SIGTERM, signal.SIGHUP]:
-    exit_code, written = interrupt(sent, signal.SIG_DFL)
-    assert exit_code == -sent and written < SIZE, (exit_code, written)
-    assert sizes_left() == {"out": len("old")}, sizes_left()
+    for options in [[], IN_BATCHES]:
+        exit_code, written = interrupt(sent, signal.SIG_DFL, options)
+        assert exit_code == -sent and written < SIZE, (exit_code, written)
+        assert sizes_left() == {"out": len("old")}, sizes_left()
 
 # A sort under nohup, or in a script's background, carries on.
 for sent in [signal.SIGINT, signal.SIGHUP]:
