@@ -39,6 +39,7 @@ pub fn Batches.end(self, batch: Size) -> RecordCount {
 
 pub fn Batches.records_in(self, batch: Size) -> RecordCount {
   require batch < @count
+  claim result == if batch < @count - 1 { @largest } else { @records - batch * @largest }
 
   @end(batch) - @start(batch)
 }

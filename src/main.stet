@@ -114,7 +114,9 @@ fn run_sort(profile_path: Path, input: Path, output: Path, options: JobOptions) 
   }
 
   // It doesn't report success unless they've been saved.
-  claim if succeeds { record_file.save(path: output) returned _ }
+  claim if succeeds {
+    record_file.save(path: output) returned _ or Merge.save(path: output) returned _
+  }
 
   (file, stat) = open_input(input)
   (job, chosen) = plan_job(read_profile(profile_path), stat.size, options)
@@ -166,6 +168,8 @@ fn sort_batches(
   chosen: Plan,
   sharing: Sharing,
 ) -> List<Outcome> {
+  proved require plan.runs_upward(chosen.passes, stored.layout.key_bits)
+
   var totals = List.filled(chosen.passes.size, Outcome { time: 0s, effect: :already_in_order })
   for batch in 0..stored.batches.count {
     var (records, keys) = {

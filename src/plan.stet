@@ -74,18 +74,75 @@ pub fn choices_for(profile: Profile, batches: Batches) -> List<Choice> {
 
 fn predict_all(profile: Profile, timing: Timing, batches: Batches) -> Prediction {
   require timing.nanoseconds.size == profile.record_counts.size
+  claim result
+    == range_list(0, batches.count).sum(batch => profile.predict(timing, batches.records_in(batch)))
 
   earlier = batches.count - 1
+  proof full_batches_cost_alike(profile, timing, batches, earlier)
   profile.predict(timing, batches.largest) * earlier
     + profile.predict(timing, batches.records_in(earlier))
+}
+
+proof fn full_batches_cost_alike(profile: Profile, timing: Timing, batches: Batches, count: Size) {
+  require timing.nanoseconds.size == profile.record_counts.size, count < batches.count
+  claim range_list(0, count).sum(batch => profile.predict(timing, batches.records_in(batch)))
+    == profile.predict(timing, batches.largest) * count
+
+  if count == 0 { return }
+  full_batches_cost_alike(profile, timing, batches, count - 1)
+  prove batches.records_in(count - 1) == batches.largest
 }
 
 // Returns the quickest of the plans that fit with the fewest batches, or none if no plan fits.
 pub fn choose(profile: Profile, job: Job) -> Plan? uses nothing {
   require profile.record_size == job.layout.record_size
+  claim never panics
+  claim terminates
 
-  for count in 1..=max_batches {
-    if choose_passes(profile, job, Batches.new(job.records, count)) is some(plan) { return plan }
+  claim if result is some(plan) {
+    // Each bit of the key is in exactly one pass, and no other bit is in any.
+    every bit: Int {
+      plan.passes.count(pass => pass.first_bit <= bit < pass.first_bit + pass.choice.bits)
+        == if 0 <= bit < job.layout.key_bits { 1 } else { 0 }
+    }
+  }
+
+  // Each pass takes up where the one before it stopped, from the lowest bit to the highest.
+  claim if result is some(plan) { runs_upward(plan.passes, job.layout.key_bits) }
+
+  // The batches are of the job's records: their total divided by the number of batches, rounded up.
+  claim if result is some(plan) {
+    plan.batches.records == job.records
+      and plan.batches.largest == job.records.ceil_div(plan.batches.count)
+  }
+
+  // The plan fits, and is the quickest for its batches.
+  claim if result is some(plan) {
+    plan.memory(job) <= job.memory and choose_passes(profile, job, plan.batches) == plan
+  }
+
+  // If there's a plan with any number of batches up to 1,024, the job gets no more than that.
+  claim every count in 1..=1024 {
+    if choose_passes(profile, job, Batches.new(job.records, count)) is not none {
+      result is some(plan) and plan.batches.count <= count
+    }
+  }
+
+  for count in 1..max_batches + 1 {
+    invariant every fewer in 1..count {
+      choose_passes(profile, job, Batches.new(job.records, fewer)) is none
+    }
+
+    if choose_passes(profile, job, Batches.new(job.records, count)) is some(plan) {
+      prove every bit: Int {
+        plan.passes.count(pass => pass.first_bit <= bit < pass.first_bit + pass.choice.bits)
+          == if 0 <= bit < job.layout.key_bits { 1 } else { 0 }
+      } by {
+        bit_is_covered_once(plan.passes, job.layout.key_bits, bit)
+      }
+
+      return plan
+    }
   }
 
   none
@@ -101,15 +158,8 @@ pub fn choose_passes(profile: Profile, job: Job, batches: Batches) -> Plan? uses
   claim terminates
 
   claim if result is some(plan) {
-    // Each bit of the key is in exactly one pass, and no other bit is in any.
-    every bit: Int {
-      plan.passes.count(pass => pass.first_bit <= bit < pass.first_bit + pass.choice.bits)
-        == if 0 <= bit < job.layout.key_bits { 1 } else { 0 }
-    }
+    plan.batches == batches and runs_upward(plan.passes, job.layout.key_bits)
   }
-
-  // Each pass takes up where the one before it stopped, from the lowest bit to the highest.
-  claim if result is some(plan) { runs_upward(plan.passes, job.layout.key_bits) }
 
   // The plan is made of passes that were measured, costs what they do together, and fits.
   claim if result is some(plan) {
@@ -153,6 +203,16 @@ pub proof fn each_pass_follows_on(passes: [Pass], end: Int) {
   }
 }
 
+proof fn bit_is_covered_once(passes: [Pass], end: Int, bit: Int) {
+  require runs_upward(passes, end)
+  claim passes.count(pass => pass.first_bit <= bit < pass.first_bit + pass.choice.bits)
+    == if 0 <= bit < end { 1 } else { 0 }
+
+  if passes.last() is some(last) {
+    bit_is_covered_once(passes[..passes.size - 1], last.first_bit, bit)
+  }
+}
+
 // Returns a number of MiB in which the job has a plan: the most batches, and a bit at a time.
 pub fn enough_mebibytes(profile: Profile, job: Job) -> Int {
   require profile.record_size == job.layout.record_size
@@ -185,7 +245,8 @@ data Best { cost: i128, first: Choice }
 // for fewer bits.
 fn cheapest_plan(choices: [Choice], key_bits: KeyBits, batches: Batches) -> Plan? {
   claim if result is some(plan) {
-    runs_upward(plan.passes, key_bits)
+    plan.batches == batches
+      and runs_upward(plan.passes, key_bits)
       and (every pass in plan.passes { choices.has(pass.choice) })
       and plan.cost == plan.passes.sum(pass => pass.choice.cost)
   }

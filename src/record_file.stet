@@ -17,6 +17,10 @@ const pieces_for_each_write = 4
 
 // Reads one batch. It fails unless the file has just as many records as were planned for.
 pub fn read(file: io.File, batches: Batches, batch: Size, layout: Layout) -> (Records, Survey) {
+  claim if succeeds {
+    batch < batches.count and result.0.count == batches.records_in(batch)
+  }
+
   claim if succeeds { result.0.parts.size == 1 and result.0.is_whole() }
 
   // The survey is of just the records that are returned.
@@ -91,6 +95,8 @@ fn Stretch.into_records(
   layout: Layout,
 ) -> (Records, Survey) {
   require @shape == shape, @count == count, @keys.layout == layout
+  claim result.0.shape == shape and result.0.parts.size == 1 and result.0.is_whole()
+  claim result.1.layout == layout and result.1.records == result.0.all()
 
   Stretch { pages, keys, .. } = take self
   (Records.of_pages(shape, count, pages), keys)
