@@ -1,13 +1,13 @@
 // What the words of two keys say about the keys.
 part of survey
 
-spec fn tie_from(layout: Layout, a: [u8], b: [u8], first_word: Int) -> Bool {
+pub spec fn tie_from(layout: Layout, a: [u8], b: [u8], first_word: Int) -> Bool {
   every index in first_word..layout.word_count() {
     layout.key_word(a, index) == layout.key_word(b, index)
   }
 }
 
-proof fn tied_words_are_ignored(layout: Layout, a: [u8], b: [u8], first_word: Int) {
+pub proof fn tied_words_are_ignored(layout: Layout, a: [u8], b: [u8], first_word: Int) {
   require 0 <= first_word <= layout.word_count(), tie_from(layout, a, b, first_word)
   decreases layout.word_count() - first_word
 
@@ -19,7 +19,7 @@ proof fn tied_words_are_ignored(layout: Layout, a: [u8], b: [u8], first_word: In
   layout.higher_bits_decide(a, b, 0, 64 * first_word, min(layout.key_bits - 64 * first_word, 64))
 }
 
-proof fn highest_difference_decides(layout: Layout, a: [u8], b: [u8], index: Int) {
+pub proof fn highest_difference_decides(layout: Layout, a: [u8], b: [u8], index: Int) {
   require 0 <= index < layout.word_count(), tie_from(layout, a, b, index + 1)
   claim if layout.key_word(a, index) < layout.key_word(b, index) { layout.key(a) < layout.key(b) }
   claim if layout.key_word(a, index) > layout.key_word(b, index) { layout.key(a) > layout.key(b) }
