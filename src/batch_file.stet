@@ -5,6 +5,7 @@ import system { Disk, FsError, OpenFile }
 import unix { FileInfo }
 import ./batches { Batches }
 import ./layout { Layout }
+import ./order { Record, is_in_order }
 import ./paged { Records }
 import ./record_file
 
@@ -27,10 +28,14 @@ pub Error is Shown {
 pub type BatchFile {
   pub readonly batches: Batches,
   pub readonly layout: Layout,
+  pub readonly added: ProofOnly<List<List<Record>>> = proof_only([]),
   beside: Path,
   folder: OpenFile,
   file: io.File,
 }
+  claim @added.size <= @batches.count
+    and every batch, records in @added { records.size == @batches.size_of(batch) }
+  claim every records in @added { is_in_order(@layout, records, @layout.key_bits) }
 
 // It begins as a save's hidden file for the name `beside`, and leaves any file of that name alone.
 // `file_changes.create_unnamed` would need limits that let the program edit anything.
@@ -52,7 +57,13 @@ pub fn create(beside: Path, batches: Batches, layout: Layout) -> BatchFile {
 
 // Adds the next batch.
 pub fn BatchFile.add(edit self, sorted: Records) {
+  proved require @added.size < @batches.count, sorted.count == @batches.size_of(@added.size)
+  proved require is_in_order(@layout, sorted.all(), @layout.key_bits)
+  claim @batches == old @batches and @layout == old @layout
+  claim if succeeds { @added == old @added + [sorted.all()] }
+
   record_file.write(@beside, sorted, bytes => @file.add(bytes)) catch e { fail @error(e.reason) }
+  @added = proof_only(@added + [sorted.all()])
 }
 
 fn BatchFile.error(self, reason: FsError) -> Error { Error { beside: @beside, reason } }
@@ -70,10 +81,28 @@ data Window { batch: Size = 0, first: Size = 0, end: Size = 0, bytes: List<u8> }
 
 // Each batch is read through a window of its own. If there isn't memory for a record from each,
 // they share a single window.
-pub type Reader { pub readonly source: BatchFile, windows: List<Window> }
+pub type Reader {
+  pub readonly source: BatchFile,
+  windows: List<Window>,
+
+  // Whether every read so far has given the records that were added. A proof can't know that it
+  // has.
+  pub readonly is_faithful: ProofOnly<Bool> = proof_only(true),
+}
+  claim @source.added.size == @source.batches.count
+  claim if @is_faithful {
+    every window in @windows { window.is_true_to(@source) }
+  }
 
 // The windows take at most `memory`, or else one record.
 pub fn Reader.new(take source: BatchFile, memory: Size) -> Reader {
+  proved require source.added.size == source.batches.count
+  claim if succeeds {
+    result.is_faithful
+      and result.source.layout == source.layout
+      and result.source.added == source.added
+  }
+
   // A disk may only report a lost write now. Otherwise it could read back as other bytes.
   source.file.sync() catch e { fail source.error(e.reason) }
 
@@ -84,17 +113,64 @@ pub fn Reader.new(take source: BatchFile, memory: Size) -> Reader {
   Reader { source, windows }
 }
 
+inline fn Reader.window_for(self, batch: Size) -> Size {
+  if @windows.size == 1 { 0 } else { batch }
+}
+
+// Whether the record at `index` in this batch is in memory.
+pub inline fn Reader.has(self, batch: Size, index: Size) -> Bool {
+  window = @windows.get(@window_for(batch)) else return false
+  window.batch == batch and window.first <= index < window.end
+}
+
+pub inline fn Reader.fetch(edit self, batch: Size, index: Size) {
+  claim @follows(old self) and (fails or @has(batch, index))
+
+  if not @has(batch, index) { @load(batch, index) }
+}
+
 // Returns bytes that begin with the record at `index` in this batch.
-pub inline fn Reader.bytes_from(edit self, batch: Size, index: Size) -> edit [u8] fails Error {
-  edit window = @windows[if @windows.size == 1 { 0 } else { batch }]
-  if not (window.batch == batch and window.first <= index < window.end) {
-    window.load(@source, batch, index)
+pub inline fn Reader.bytes_from(self, batch: Size, index: Size) -> [u8] {
+  proved require @has(batch, index)
+  claim if @is_faithful {
+    result.slice(0, @source.layout.record_size) == @source.added[batch][index]
   }
 
+  window = @windows[@window_for(batch)]
   window.bytes[(index - window.first) * @source.layout.record_size..]
 }
 
+fn Reader.load(edit self, batch: Size, first: Size) {
+  claim @follows(old self) and (fails or @has(batch, first))
+
+  slot = @window_for(batch)
+  @windows[slot].load(@source, batch, first)
+  @is_faithful = proof_only(@is_faithful and @windows[slot].is_true_to(@source))
+}
+
+// Whether it reads the same batches, and hasn't forgotten a read that went wrong.
+pub spec fn Reader.follows(self, earlier: Reader) -> Bool {
+  @source.layout == earlier.source.layout
+    and @source.added == earlier.source.added
+    and (earlier.is_faithful or not @is_faithful)
+}
+
+spec fn Window.is_true_to(self, source: BatchFile) -> Bool {
+  size = source.layout.record_size
+  every index in @first..@end {
+    @batch < source.added.size
+      and index < source.added[@batch].size
+      and @bytes.slice((index - @first) * size, (index - @first) * size + size)
+        == source.added[@batch][index]
+  }
+}
+
 fn Window.load(edit self, source: BatchFile, batch: Size, first: Size) {
+  require batch < source.batches.count, first < source.batches.records_in(batch)
+  require @bytes.size >= source.layout.record_size
+  claim @bytes.size == old @bytes.size and @batch == batch and @first == first
+  claim if succeeds { first < @end } else { first == @end }
+
   record_size = source.layout.record_size
   count = min(@bytes.size / record_size, source.batches.records_in(batch) - first)
   at = (source.batches.start(batch) + first) * record_size

@@ -17,6 +17,7 @@ test "each record reads back, in any order and in any memory" (memory: u8, posit
   expect reader.windows.sum(window => window.bytes.size) <= max(memory, 4)
   for position in positions {
     (batch, index) = (position % 5 / 3, position % 5 % 3)
+    reader.fetch(batch, index)
     expect reader.bytes_from(batch, index)[..4] == sorted_batches[batch].bytes[4 * index..][..4]
   }
 }
@@ -38,7 +39,7 @@ test "batches that have been cut short aren't taken for records" {
   file = stored("out")
   file.file.resize(19)
   var reader = Reader.new(file, 100)
-  expect reader.bytes_from(1, 1) fails Error { reason: :changed, .. }
+  expect reader.fetch(1, 1) fails Error { reason: :changed, .. }
 }
 
 test "a write that the disk loses is noticed before anything is read back" {

@@ -39,7 +39,12 @@ pub fn Batches.end(self, batch: Size) -> RecordCount {
 
 pub fn Batches.records_in(self, batch: Size) -> RecordCount {
   require batch < @count
-  claim result == if batch < @count - 1 { @largest } else { @records - batch * @largest }
+  claim result == @size_of(batch)
 
   @end(batch) - @start(batch)
+}
+
+pub spec fn Batches.size_of(self, batch: Int) -> Int {
+  opaque
+  if batch < @count - 1 { @largest } else { @records - batch * @largest }
 }

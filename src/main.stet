@@ -12,7 +12,7 @@ import ./layout { Layout, RecordSize }
 import ./measure
 import ./merge { Merge }
 import ./options { Command, JobOptions, Measure, Show }
-import ./order { is_stable_sort }
+import ./order { Record, has_same_ties, is_stable_sort, joined }
 import ./paged
 import ./plan { Job, Plan }
 import ./profile { Profile }
@@ -113,6 +113,11 @@ fn run_sort(profile_path: Path, input: Path, output: Path, options: JobOptions) 
     }
   }
 
+  // The same goes for what it merges, so long as the batches read back as they were written.
+  claim every Merge.save(merging, _, _) returned _ {
+    is_layout_of(merging.reader.source.layout, options) and merging.has_sorted(records_read())
+  }
+
   // It doesn't report success unless they've been saved.
   claim if succeeds {
     record_file.save(path: output) returned _ or Merge.save(path: output) returned _
@@ -168,10 +173,22 @@ fn sort_batches(
   chosen: Plan,
   sharing: Sharing,
 ) -> List<Outcome> {
-  proved require plan.runs_upward(chosen.passes, stored.layout.key_bits)
+  proved require plan.runs_upward(chosen.passes, stored.layout.key_bits), stored.added.size == 0
+  claim stored.layout == old stored.layout
+  claim if succeeds {
+    stored.added.size == stored.batches.count
+      and has_same_ties(stored.layout, joined(stored.added), records_read())
+  }
+
+  // It reads each batch once, in the file's order.
+  claim before record_file.read(_, _, batch, _) { batch == record_file.read.calls.size }
 
   var totals = List.filled(chosen.passes.size, Outcome { time: 0s, effect: :already_in_order })
   for batch in 0..stored.batches.count {
+    invariant stored.layout == old stored.layout and stored.batches == old stored.batches
+    invariant stored.added.size == batch and record_file.read.calls.size == batch
+    invariant has_same_ties(stored.layout, joined(stored.added), records_read())
+
     var (records, keys) = {
       loaded = record_file.read(input, stored.batches, batch, stored.layout)
       if input.stat() != stat { fail input.error(:changed) }
@@ -188,8 +205,18 @@ fn sort_batches(
   totals
 }
 
+spec fn records_read() -> [Record] {
+  record_file.read.calls.flat_map(call => if call.result is some(loaded) {
+    loaded.0.all()
+  } else {
+    []
+  })
+}
+
 // Returns how long it took.
 fn merge_batches(take stored: BatchFile, output: Path, as_read: Stat?) -> Duration {
+  proved require stored.added.size == stored.batches.count
+
   start = Clock.monotonic()
   {
     memory = stored.reading_memory()

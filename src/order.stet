@@ -19,6 +19,8 @@ pub spec fn split_runs(runs: [[u8]], size: RecordSize) -> [Record] {
   runs.flat_map(run => split(run, size))
 }
 
+pub spec fn joined(batches: [List<Record>]) -> [Record] { batches.flat_map(batch => batch) }
+
 // A record that's out of range counts as zeros, so that claims needn't rule that out.
 pub spec fn record_at(bytes: [u8], size: RecordSize, index: Int) -> Record {
   opaque
@@ -50,9 +52,9 @@ pub spec fn has_same_ties(layout: Layout, a: [Record], b: [Record]) -> Bool {
 }
 
 // An `every` over a plain Int would leave out keys of more than 63 bits.
-spec data AnyKey { value: Int }
+pub spec data AnyKey { value: Int }
 
-spec fn with_key(layout: Layout, records: [Record], key: Int) -> [Record] {
+pub spec fn with_key(layout: Layout, records: [Record], key: Int) -> [Record] {
   records.filter(record => layout.key(record) == key)
 }
 
