@@ -32,7 +32,6 @@ pub fn Merge.new(take reader: Reader) -> Merge {
   count = reader.source.batches.count
   var tournament = Tournament.new(reader.source.layout, count)
   for batch in 0..count {
-    invariant reader.follows(old reader) and is_for(tournament, reader)
     invariant if reader.is_faithful {
       every earlier in 0..batch {
         tournament.keys.entered[earlier] == next_record(reader.source.added[earlier], 0)
@@ -66,8 +65,6 @@ fn Merge.write(edit self, path: Path, add: fn([u8]) fails io.Error) {
 
   var piece = List<u8>()
   while not @is_finished() {
-    invariant @reader.follows(old @reader)
-
     // An interruption would otherwise go unnoticed until the next read.
     if not tasks.yield_now() { fail io.error(path, :canceled) }
 
@@ -98,9 +95,6 @@ fn Merge.next_piece(edit self, edit piece: List<u8>) {
 
   piece.clear()
   while piece.size < piece_size {
-    invariant @reader.follows(old @reader)
-    invariant piece.size % size == 0 and @merged == old @merged + split(piece, size)
-
     batch = @tournament.winner() else return
     @take_from(batch, edit piece)
   }

@@ -90,7 +90,6 @@ proof fn full_batches_cost_alike(profile: Profile, timing: Timing, batches: Batc
 
   if count == 0 { return }
   full_batches_cost_alike(profile, timing, batches, count - 1)
-  prove batches.records_in(count - 1) == batches.largest
 }
 
 // Returns the quickest of the plans that fit with the fewest batches, or none if no plan fits.

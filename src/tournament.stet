@@ -39,7 +39,6 @@ pub inline fn Tournament.winner(self) -> Size? {
   claim is_winner(@keys.layout, @keys.entered, result)
 
   batch = @entries[1].batch
-  proof final_settles_all(@keys, @entries[1])
   if batch == vacant.batch { none } else { batch }
 }
 
@@ -66,9 +65,7 @@ pub inline fn Tournament.enter(edit self, batch: Size, records: [u8]) {
   claim @keys.entered
     == (old @keys.entered).with_item_at(batch, records[..@keys.layout.record_size])
 
-  spec before = @keys
   entry = @keys.enter(batch, records)
-  proof other_matches_stand(before, @keys, @entries, batch)
   replay(edit @entries, @keys, batch, entry)
 }
 
@@ -77,9 +74,7 @@ pub fn Tournament.withdraw(edit self, batch: Size) {
   claim @keys.layout == old @keys.layout
   claim @keys.entered == (old @keys.entered).with_item_at(batch, none)
 
-  spec before = @keys
   @keys.entered = proof_only(@keys.entered.with_item_at(batch, none))
-  proof other_matches_stand(before, @keys, @entries, batch)
   replay(edit @entries, @keys, batch, vacant)
 }
 
@@ -92,10 +87,10 @@ inline fn replay(edit entries: [Entry], keys: Keys, batch: Size, entry: Entry) {
   var place = keys.lower_words.size + batch, leader = entry
   entries[place] = leader
   while place > 1 {
+    // Only the matches that the leader has yet to reach are out of date.
     invariant 1 <= place < entries.size and keys.wins_at(place, leader)
     invariant keys.stand_apart_from(entries, place / 2)
 
-    prove place ^ 1 == if place % 2 == 0 { place + 1 } else { place - 1 }
     rival = entries[place ^ 1]
     proof winner_goes_on(keys, place, leader, place ^ 1, rival)
     leader = if keys.beats(rival, leader) { rival } else { leader }

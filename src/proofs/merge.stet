@@ -80,8 +80,6 @@ proof fn all_is_merged_at_last(
   require are_next(entered, batches, taken), is_winner(layout, entered, none)
   claim is_stable_sort(layout, merged, joined(batches))
 
-  prove every batch, count in taken { entered[batch] is none and count == batches[batch].size }
-
   none_or_all_are_taken(batches, taken, batches.size)
 }
 
@@ -115,8 +113,6 @@ proof fn winner_comes_next(
   record = batches[winner][taken[winner]]
   lowest = layout.key(record)
   prove are_within(taken, batches) and are_within(after, batches)
-  prove are_later_ones_below(layout, batches, taken, winner, lowest)
-  prove every earlier in merged { layout.key(earlier) <= lowest }
   prove is_in_order(layout, merged + [record], layout.key_bits)
   prove every key: AnyKey {
     with_key(layout, merged + [record], key.value)
@@ -132,7 +128,6 @@ proof fn winner_comes_next(
     }
   } by {
     prove not comes_before(layout, entered, batch, winner)
-    cases batch == winner
   }
 }
 

@@ -39,37 +39,6 @@ spec fn Keys.stand_apart_from(self, entries: [Entry], from: Int) -> Bool {
   every place in 1..entries.size { leads_to(from, place) or @wins_at(place, entries[place]) }
 }
 
-spec fn differ_only_in(before: Keys, after: Keys, batch: Int) -> Bool {
-  after.layout == before.layout
-    and after.entered.size == before.entered.size
-    and 0 <= batch < after.entered.size
-    and every other, record in after.entered { other == batch or record == before.entered[other] }
-}
-
-proof fn other_matches_stand(before: Keys, after: Keys, entries: [Entry], batch: Int) {
-  require differ_only_in(before, after, batch)
-  require every place in 1..entries.size { before.wins_at(place, entries[place]) }
-  claim after.stand_apart_from(entries, after.entered.size + batch)
-
-  // The batch is the only one that plays for its own place.
-  claim every other in 0..after.entered.size {
-    leads_to(after.entered.size + other, after.entered.size + batch) == (other == batch)
-  } by {
-    match_has_two_sides(after.entered.size + other, after.entered.size + batch)
-  }
-
-  prove every place in 1..entries.size {
-    leads_to(after.entered.size + batch, place) or after.wins_at(place, entries[place])
-  } by {
-    other_match_stands(before, after, batch, place, entries[place])
-  }
-}
-
-proof fn other_match_stands(before: Keys, after: Keys, batch: Int, place: Int, entry: Entry) {
-  require differ_only_in(before, after, batch), before.wins_at(place, entry)
-  claim leads_to(after.entered.size + batch, place) or after.wins_at(place, entry)
-}
-
 proof fn winner_goes_on(keys: Keys, place: Int, leader: Entry, beside: Int, rival: Entry) {
   require 1 < place < 2 * keys.entered.size
   require beside == if place % 2 == 0 { place + 1 } else { place - 1 }
@@ -85,20 +54,5 @@ proof fn winner_goes_on(keys: Keys, place: Int, leader: Entry, beside: Int, riva
       == (leads_to(size + other, place) or leads_to(size + other, beside))
   } by {
     match_has_two_sides(size + other, place / 2)
-  }
-}
-
-proof fn final_settles_all(keys: Keys, entry: Entry) {
-  require keys.wins_at(1, entry)
-  claim is_winner(
-    keys.layout,
-    keys.entered,
-    if entry.batch == vacant.batch { none } else { entry.batch },
-  )
-
-  prove every other, record in keys.entered {
-    leads_to(keys.entered.size + other, 1)
-      and not comes_before(keys.layout, keys.entered, other, entry.batch)
-      and (entry.batch != vacant.batch or record is none)
   }
 }
