@@ -1,6 +1,6 @@
 #!/usr/bin/env python3
-"""Sorts the most records that $PROGRAM accepts. It needs 9 GiB of memory, and as much disk in the
-working folder."""
+"""Sorts the most records that $PROGRAM accepts. It needs 9 GiB of memory, and 12 GiB of disk in
+the working folder."""
 import json
 import os
 import random
@@ -29,8 +29,9 @@ staged = [timing for timing in measured["timings"] if timing["method"] != "direc
 Path("staged.json").write_text(json.dumps({**measured, "timings": staged}))
 
 job = ["in", "out", "--record", "1", "--key-bits", "8"]
-for profile in ["measured.json", "staged.json"]:
-    assert run("sort", profile, *job) == 0
+most_batches = ["--memory", "20481K"]
+for profile, *options in [["measured.json"], ["staged.json"], ["measured.json", *most_batches]]:
+    assert run("sort", profile, *job, *options) == 0
     with open("out", "rb") as file:
         for value in range(256):
             assert file.read(PIECE_SIZE) == bytes([value]) * (PIECE_SIZE - (value == 255))
