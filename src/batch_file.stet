@@ -85,8 +85,7 @@ pub type Reader {
   pub readonly source: BatchFile,
   windows: List<Window>,
 
-  // Whether every read so far has given the records that were added. A proof can't know that it
-  // has.
+  // Whether every read so far has given the records that were added, which no proof can know.
   pub readonly is_faithful: ProofOnly<Bool> = proof_only(true),
 }
   claim @source.added.size == @source.batches.count
@@ -177,10 +176,12 @@ fn Window.load(edit self, source: BatchFile, batch: Size, first: Size) {
 
   // If the read fails, the window is left with no records.
   (@batch, @first, @end) = (batch, first, first)
-  size = source.file.read_at(at, edit @bytes[..count * record_size]) catch e {
-    fail source.error(e.reason)
+
+  // `io.File.read_at` gives up after 30 s, and a card that's busy with the output can take longer.
+  match Disk.read_at(source.file.handle, at, edit @bytes[..count * record_size]) {
+    :ok(size) => if size < count * record_size { fail source.error(:changed) }
+    :failed(reason) => fail source.error(reason)
   }
 
-  if size < count * record_size { fail source.error(:changed) }
   @end = first + count
 }

@@ -65,7 +65,7 @@ fn Merge.write(edit self, path: Path, add: fn([u8]) fails io.Error) {
 
   var piece = List<u8>()
   while not @is_finished() {
-    // An interruption would otherwise go unnoticed until the next read.
+    // Nothing else in this loop waits, so an interruption would go unnoticed until the end.
     if not tasks.yield_now() { fail io.error(path, :canceled) }
 
     @next_piece(edit piece)
