@@ -20,12 +20,12 @@ pub data Show {
 }
 
 pub data JobOptions {
-  record: RecordSize,  // the size of a record, which the profile has to be for
-  key_bits: KeyBits,  // the size of the key, an unsigned number
+  record: RecordSize,         // the size of a record, which the profile has to be for
+  key_bits: KeyBits,          // the size of the key, an unsigned number
   key_offset: KeyOffset = 0,  // where the key starts in a record
-  big_endian: Bool,  // the key's first byte is its highest, as in text
-  memory: ByteSize?,  // the most memory to use (default: what was available to measure)
-  temp: cli.File?,  // where to keep the batches of a large file (default: the output's folder)
+  big_endian: Bool,           // the key's first byte is its highest, as in text
+  memory: ByteSize?,          // the most memory to use (default: what was available to measure)
+  temp: cli.File?,            // where to keep any batches (default: the output's folder)
 } where key_fits(record, key_offset, key_bits), "the key goes past the end of the record"
 
 pub Command is cli.Cli
