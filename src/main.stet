@@ -106,10 +106,12 @@ fn run_plan(profile_path: Path, input: Path, options: JobOptions) -> Text {
 
 // The output may be the input, since a save replaces a file whole or not at all.
 fn run_sort(profile_path: Path, input: Path, output: Path, options: JobOptions) -> Text {
-  // It only saves the records that it read, in the stable order of the key that the options name.
+  // It only saves a whole file's records, in the stable order of the key that the options name.
   claim before record_file.save(_, sorted, _) {
-    any record_file.read(_, _, _, layout) returned loaded {
-      is_layout_of(layout, options) and is_stable_sort(layout, sorted.all(), loaded.0.all())
+    any record_file.read(_, batches, _, layout) returned loaded {
+      batches.count == 1
+        and is_layout_of(layout, options)
+        and is_stable_sort(layout, sorted.all(), loaded.0.all())
     }
   }
 
