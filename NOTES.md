@@ -19,8 +19,9 @@ The owner has settled these:
    predicted to be faster. My job is refused for memory only if no plan fits in 1,024 batches, and
    the `--memory` that's then suggested is enough.
 4. A saved profile always gives the same plan for the same job.
-5. A run that fails or is interrupted never leaves me half a file. Only a kill, a second Ctrl-C or a
-   power cut can leave a hidden `.saving~` file, which the next save to that name removes.
+5. A run that fails or is interrupted never leaves me half a file. Only a kill, a second Ctrl-C, a
+   power cut or a failing disk can leave a hidden `.saving~` file, which the next save to that name
+   removes.
 6. A sort takes no more memory than its plan says, merging included, and measuring no more than is
    available.
 7. `measure` never replaces or changes a file of mine unless it's empty or a valid profile. Only one
@@ -44,7 +45,8 @@ The owner has settled these:
 - A pass's prediction and its actual time are sums over the batches.
 - A refusal for memory suggests enough for the largest of 1,024 batches.
 - A temporary folder that can't be used is named before anything is sorted. `plan`, and a sort
-  without batches, never look at it.
+  without batches, never look at it. With `--temp` or /dev/null, it can't be used if it has a
+  subfolder named `scatter.batches`.
 - A profile is for one size of record, and a job with another size is refused. So is a profile of
   more than 256 KiB, which is far more than `measure` writes.
 - `measure` takes a file as empty only if reading it gives nothing, so one that can't be read is

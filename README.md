@@ -3,7 +3,8 @@
 Measures how a computer handles radix partitioning, and then tunes a radix sort to suit it. It times
 scattering records into 2 to 65,536 buckets, directly and through staging buffers, finds where speed
 falls off, and saves a profile. From the profile it chooses the passes for a file, sorts it, and
-compares the predicted time with the actual one.
+compares the predicted time with the actual one. A file that's too large for memory is sorted in
+batches, which are kept on disk and merged.
 
 ## Running it
 
@@ -36,10 +37,10 @@ The last command prints something like this:
   would be replaced may be missed.
 - **The file** holds records of `--record` bytes. The key is an unsigned number of `--key-bits` bits
   at byte `--key-offset`. It's little-endian unless you pass `--big-endian`, which also suits text.
-- **Memory.** A plan allows for twice the file's size, 12 MiB for the program, and the scratch space
-  of its hungriest pass: 4 bytes for each bucket, plus a block for each if it's staged. A large file
-  usually takes only a tenth more than its own size. `--memory` defaults to what was available when
-  the profile was measured.
+- **Memory.** A plan allows for twice the size of the file, or of its largest batch, 12 MiB for the
+  program, and the scratch space of its hungriest pass: 4 bytes for each bucket, plus a block for
+  each if it's staged. A large file that fits usually takes only a tenth more than its own size.
+  `--memory` defaults to what was available when the profile was measured.
 - **Cores.** Measuring and sorting use every core, as far as their memory allows. Set `STET_CORES`
   to the same number for both to use fewer. Measure again if a profile is from a version that used
   one core: it still gives the same plans, but predicts too long a time.
@@ -49,7 +50,38 @@ The last command prints something like this:
   On several cores a pass can also take twice its prediction at any size, or more if its staging
   buffers leave room for fewer cores than were measured.
 - **The exit code** is 1 for too little memory, 2 for a bad option, input or profile, and 3 if
-  something couldn't be written.
+  something couldn't be written, or temporary data couldn't be read back.
+
+## A file that's too large for memory
+
+It gets the fewest batches for which a plan fits, and is refused only if 1,024 won't do. The output
+is the same as with ample memory. This is 1 GiB with `--memory 400M`, on a server with four cores:
+
+    Records: 134,217,728 x 8 B. Key: 32 bits. Memory: 353.3 MiB of 400.0 MiB.
+    Batches: 6 of up to 22,369,622 records. Temporary space: 1.0 GiB.
+
+    pass   key bits  buckets  method   predicted      actual  difference
+    1           0-7      256  direct  216.512 ms  264.652 ms        +22%
+    2          8-19    4,096  direct  306.816 ms  294.483 ms         -4%
+    3         20-31    4,096  direct  306.816 ms  293.065 ms         -4%
+    total                             830.144 ms  852.200 ms         +3%
+
+    Merging and saving took 5151.274 ms.
+
+- **Merging and saving** depend on the disk, so they aren't predicted or in the total. They can be
+  most of the run: that one took 6.9 s in all, and 223 MiB. The merge runs on one core, which is the
+  limit with small records on a fast disk.
+- **A pass's times** are sums over the batches. Small batches leave room for fewer cores, often one
+  if they're a few MiB, so their passes can take several times their predictions.
+- **Temporary space** is the input's size, on top of the output's. It's in the output's folder, or
+  the current one for /dev/null, unless `--temp FOLDER` names another. If the output is a link, its
+  folder is that of the file that it leads to. Several sorts can share a folder.
+- **What can be left.** The batches are in one file with no name, so `df` shows it and `ls` doesn't.
+  Its space is freed when the run ends, even by a kill. After a power cut it's freed when the disk
+  is next mounted, or checked if it has no journal. A kill, a power cut or a failing disk can leave
+  a hidden file whose name ends in `.saving~`: the unfinished output, or an empty file from the
+  instant in which the batches' file is made. You can delete it, and the same sort does so when it's
+  run again.
 
 ## How a pass runs
 
@@ -62,22 +94,24 @@ second, and so on. Measuring runs the same code. slow/load.py times it all on fi
 
 **The order.** src/order.stet defines it. These hold for any sort that finishes.
 
-- Whatever the plan and the number of cores, the records that `sort` passes on to be saved are just
-  the ones that it read, in order of the key that your options name, and in their original order
-  where the keys are equal. There's only one such order.
+- Whatever the plan and the number of cores or batches, the records that `sort` passes on to be
+  saved are just the ones that it read, in order of the key that your options name, and in their
+  original order where the keys are equal. There's only one such order.
 - Each pass reads the key bits that it names. Whether it's direct or staged, it keeps every record,
   and the order of those with equal digits.
 - A pass is skipped only if the records are already in order, or all have the same digit.
 - A pass takes each record once, reuses no page before it's read, and never runs out of spare pages.
 
-That proof starts once the records are in pages, and stops at the call that saves them.
+That proof starts once the records are in pages, and stops at the call that saves them. With
+batches, it takes it as given that they read back from the disk as they were written.
 
 **The plan.**
 
 - The chosen plan covers each bit of the key exactly once, from the lowest to the highest.
 - The planner counts memory as described above, and by that count the plan fits. No sequence of the
-  profile's passes that covers the key and fits has a lower predicted time, and the planner finds a
-  plan whenever there is one.
+  profile's passes that covers the key fits in fewer batches, and none that fits in as many has a
+  lower predicted time. The planner finds a plan whenever there is one with up to 1,024 batches.
+- The plan's batches leave no record over, and a pass's prediction is the sum of those for each.
 - With the number of MiB that a refusal suggests, the job has a plan.
 - The planner always finishes without a panic, and uses nothing but the profile and the job. A
   profile reads back exactly as it was saved, so it always gives the same plan for the same job.
@@ -88,24 +122,32 @@ That proof starts once the records are in pages, and stops at the call that save
 
 - A pass ends with as many pages and as much staging space as it began with. The loops that count
   and move records allocate nothing. A pass does allocate its tables of buckets and runs.
-- Files are only written by the library's saves, which replace them whole.
+- Apart from the batches' own, files are only written by the library's saves, which replace them
+  whole.
 
 ## What's only tested
 
 - That the whole process stays within a plan's memory (test/memory.py, on 70 KiB to 128 MiB and up
   to 16 cores), and measuring within what's available (test/measuring_memory.stet). What each core
   is allowed was found by measuring on 64-bit Linux, and a sort can come within 2 MiB of its plan.
-- Reading a file into pages, and writing the sorted pages out.
+- That a sort in batches does too, merging included (test/batch_memory.py, and by hand
+  slow/drawn_batches.py). Those also compare each output with the one from ample memory.
+- Reading a file or a batch into pages, writing the sorted or merged records out, and reading the
+  batches back.
+- That temporary data is in the right folder, is no larger than the input, harms no file, and is
+  gone after a failure, Ctrl-C or a kill.
 - That any profile which is measured is within the size limit for reading one.
 - That a sort finishes without a panic. Random plans, in random numbers of parts, are compared with
   a plain sort, and the built program with Python's, using each method on up to four million
-  records. By hand, slow/most_records.py sorts the most records that are allowed.
+  records. By hand, slow/most_records.py sorts the most records that are allowed, whole and in
+  1,024 batches.
 - That passes are in fact skipped for a file that's in order, or a digit that never varies.
 - That a kill, a power cut or a failing disk leaves the old output or profile, or the new one,
   and that Ctrl-C also leaves no hidden file behind.
 - That `measure` replaces only an empty file or a profile, even if another file is put there while
   it runs, and that its refusal takes little memory and leaves nothing behind.
-- That a sort onto its input gives up if another program changes that file meanwhile.
+- That a sort onto its input gives up if another program changes that file meanwhile, and that any
+  sort does if its input changes between batches.
 - Measuring, finding where speed falls off, the exact value of a prediction between or beyond the
   measured sizes, parsing the options, and the reports and messages.
 
