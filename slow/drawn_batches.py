@@ -1,6 +1,6 @@
 #!/usr/bin/env python3
 """Checks the memory and the output of $PROGRAM on many drawn sorts in batches. It needs 2 GiB of
-disk in the working folder, and about ten minutes."""
+disk in the working folder, and about a quarter of an hour."""
 import random
 import sys
 from pathlib import Path
