@@ -1,10 +1,13 @@
 # Notes
 
 ## Open questions about the spec
-- If the output is a link, which is "the output's folder"? For now it's the folder of the file that
-  the link leads to, since that's where the output is written.
+- With `--descending`, should records with equal keys be "the other way round" too, as they are when
+  a script turns the output back to front? For now they keep their original order, since rule 2 says
+  so and the ticket doesn't name it. So of two log records with the same time, the one that was
+  written first still comes first.
 
 The owner has settled these:
+- If the output is a link, its folder is that of the file that it leads to.
 - A sort stays within the memory figure that its plan prints, even if `--memory` has room for more
   cores. That figure is what the owner goes by on a small board.
 - A file holds records of one size, with an unsigned key at a fixed place.
@@ -14,7 +17,8 @@ The owner has settled these:
 ## Rules that must always hold
 1. Every plan covers each bit of my key exactly once.
 2. Whichever plan is used, in however many batches, I get the same file: all of my records, in order
-   of their keys, and in their original order where the keys are equal.
+   of their keys, and in their original order where the keys are equal. The keys go from the lowest
+   to the highest, or with `--descending` from the highest to the lowest.
 3. The chosen plan fits my memory. No plan that fits has fewer batches, and none with as many is
    predicted to be faster. My job is refused for memory only if no plan fits in 1,024 batches, and
    the `--memory` that's then suggested is enough.
@@ -42,6 +46,8 @@ The owner has settled these:
   A change between batches counts as one while it's read, and exits with 2.
 - Each batch takes the file's next records: their total divided by the number of batches, rounded
   up. The last takes what's left. All have the same passes.
+- A job has the same batches, passes, predictions, memory and refusals with `--descending` as
+  without it, and one profile serves for both. Only `plan` and `sort` take that option.
 - A pass's prediction and its actual time are sums over the batches.
 - A refusal for memory suggests enough for the largest of 1,024 batches.
 - A temporary folder that can't be used is named before anything is sorted. `plan`, and a sort
@@ -66,4 +72,5 @@ The owner has settled these:
   the last fall, and never recovers. Drops with no level stretch between them are one fall.
 - Among plans with equal predicted times, each pass is the earliest in the profile that will do.
 - A pass in which every record has the same digit is skipped, and marked "nothing to move". So is
-  every pass over a file that's already in order. With batches, it's marked only if all skipped it.
+  every pass over a file that's already in the order that was asked for. With batches, it's marked
+  only if all skipped it.
