@@ -14,6 +14,23 @@ pub type DigitBits = Int where 1 <= it <= max_digit_bits
 
 pub type ByteOrder = little | big
 
+// A descending sort flips each bit of a key as it reads it, and leaves the record as it is. So the
+// other modules always put the lowest key first, and keep equal keys in their original order.
+pub type Direction = ascending | descending
+
+// What a number of this many bits is read as.
+spec fn Direction.reading(self, number: Int, bits: Int) -> Int {
+  if self is :descending { (1 << max(bits, 0)) - 1 - number } else { number }
+}
+
+// Compiles `f` for each direction, so that an ascending loop spends nothing on flipping bits.
+pub inline fn Direction.as_constant<T>(self, f: fn(Direction) -> T) -> T {
+  match self {
+    :ascending => f(:ascending)
+    :descending => f(:descending)
+  }
+}
+
 // The key is the low `key_bits` bits of the unsigned number that starts at byte `key_offset`. That
 // number has as few bytes as will hold them.
 pub data Layout {
@@ -21,18 +38,24 @@ pub data Layout {
   key_offset: KeyOffset,
   key_bits: KeyBits,
   byte_order: ByteOrder,
+  direction: Direction = :ascending,
 } where key_fits(record_size, key_offset, key_bits)
 
 pub fn key_fits(record_size: RecordSize, key_offset: KeyOffset, key_bits: KeyBits) -> Bool {
   8 * key_offset + key_bits <= 8 * record_size
 }
 
-// A record's key, as one number. The claims about order all come down to this definition.
+// The key that a record holds, as one number. The claims about order all come down to this.
+pub spec fn Layout.stored_key(self, record: [u8]) -> Int {
+  bits_of(@key_bytes(record), @byte_order, 0, @key_bits)
+}
+
+// That key as it's read, in the layout's direction.
 pub spec fn Layout.key(self, record: [u8]) -> Int { @key_part(record, 0, @key_bits) }
 
 // The number that some of the key's bits make.
 pub spec fn Layout.key_part(self, record: [u8], first_bit: Int, bits: Int) -> Int {
-  bits_of(@key_bytes(record), @byte_order, first_bit, bits)
+  @direction.reading(bits_of(@key_bytes(record), @byte_order, first_bit, bits), bits)
 }
 
 spec fn Layout.key_bytes(self, record: [u8]) -> [u8] {
@@ -60,7 +83,13 @@ spec fn byte_of(number: [u8], byte_order: ByteOrder, index: Int) -> u8 {
 
 // The bits of the key that one pass sorts by. They're always within a window of four bytes, or of
 // the whole record if that's shorter, so one load and one shift will fetch them.
-pub data Digit { window_offset: KeyOffset, shift: Shift, bits: DigitBits, byte_order: ByteOrder }
+pub data Digit {
+  window_offset: KeyOffset,
+  shift: Shift,
+  bits: DigitBits,
+  byte_order: ByteOrder,
+  direction: Direction,
+}
 
 type Shift = Int where 0 <= it < 32
 
@@ -89,7 +118,7 @@ pub fn Layout.digit(self, first_bit: Size, bits: DigitBits) -> Digit {
   }
 
   shift = 8 * bytes_below + first_bit % 8
-  digit = Digit { window_offset, shift, bits, byte_order: @byte_order }
+  digit = Digit { window_offset, shift, bits, byte_order: @byte_order, direction: @direction }
   prove every record: List<u8> {
     if record.size == @record_size { digit.value(record) == @key_part(record, first_bit, bits) }
   } by {
@@ -113,7 +142,7 @@ pub spec fn Digit.value(self, record: [u8]) -> Int {
 
   proof bits_are_bounded(@window(record), @byte_order, @shift, @bits)
 
-  bits_of(@window(record), @byte_order, @shift, @bits)
+  @direction.reading(bits_of(@window(record), @byte_order, @shift, @bits), @bits)
 }
 
 spec fn Digit.window(self, record: [u8]) -> [u8] {
@@ -133,7 +162,9 @@ pub inline fn Digit.bucket_of(self, record: [u8]) -> Int {
   }
 
   proof shift_and_mask(window, @window(record), @byte_order, @shift, @bits)
-  Int(window >> @shift) & ((1 << @bits) - 1)
+  mask = (1 << @bits) - 1
+  stored = Int(window >> @shift) & mask
+  if @direction is :descending { mask - stored } else { stored }
 }
 
 inline fn short_window(record: [u8], byte_order: ByteOrder) -> u32 {
@@ -156,6 +187,7 @@ pub data Word {
   bits: WordBits,
   mask: u64,
   byte_order: ByteOrder,
+  direction: Direction,
 } where size == (bits + 7) / 8, mask == u64.max_value() >> (64 - bits)
 
 type WordSize = Int where 1 <= it <= 8
@@ -199,7 +231,15 @@ fn Layout.word(self, index: Size) -> Word {
   size = bits.ceil_div(8)
   start = if @byte_order is :little { 8 * index } else { @key_bits.ceil_div(8) - 8 * index - size }
   mask = u64.max_value() >> (64 - bits)
-  word = Word { offset: @key_offset + start, size, bits, mask, byte_order: @byte_order }
+  word = Word {
+    offset: @key_offset + start,
+    size,
+    bits,
+    mask,
+    byte_order: @byte_order,
+    direction: @direction,
+  }
+
   prove every record: List<u8> {
     if record.size == @record_size { word.value(record) == @key_word(record, index) }
   } by {
@@ -214,7 +254,7 @@ pub spec fn Word.value(self, record: [u8]) -> Int {
 
   proof bits_are_bounded(@bytes(record), @byte_order, 0, @bits)
 
-  bits_of(@bytes(record), @byte_order, 0, @bits)
+  @direction.reading(bits_of(@bytes(record), @byte_order, 0, @bits), @bits)
 }
 
 spec fn Word.bytes(self, record: [u8]) -> [u8] { record.slice(@offset, @offset + @size) else [] }
@@ -235,5 +275,5 @@ pub inline fn Word.value_in(self, records: [u8], start: Size) -> u64 {
     shift_and_mask(number, records[at..at + @size], @byte_order, 0, @bits)
   }
 
-  number & @mask
+  (number & @mask) ^ (if @direction is :descending { @mask } else { 0 })
 }

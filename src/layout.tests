@@ -9,6 +9,7 @@ test "digits, worked by hand" {
   expect little.digit(4, 16).bucket_of(record) == 0x5432
   expect big.digit(0, 8).bucket_of(record) == 0x65
   expect big.digit(4, 16).bucket_of(record) == 0x1436
+  expect Layout { ..big, direction: :descending }.digit(4, 16).bucket_of(record) == 0xebc9
 }
 
 test "a key has to end within its record" {
@@ -23,11 +24,13 @@ test "every digit of every key in a short record matches the plain version" {
   for key_offset in 0..record_size {
     for key_bits in 1..=8 * (record_size - key_offset) {
       layout = Layout { record_size, key_offset, key_bits, byte_order }
+      descending = Layout { ..layout, direction: :descending }
       record = rng.bytes(record_size)
       for first_bit in 0..key_bits {
         for bits in 1..=min(max_digit_bits, key_bits - first_bit) {
-          expect layout.digit(first_bit, bits).bucket_of(record)
-            == plain.digit_value(layout, record, first_bit, bits)
+          expected = plain.digit_value(layout, record, first_bit, bits)
+          expect layout.digit(first_bit, bits).bucket_of(record) == expected
+          expect descending.digit(first_bit, bits).bucket_of(record) == (1 << bits) - 1 - expected
         }
       }
     }
@@ -42,6 +45,7 @@ test "every word of every key in a record matches the plain version" {
   for key_offset in [0, 1, 11, 17] {
     for key_bits in 1..=8 * (record_size - key_offset) {
       layout = Layout { record_size, key_offset, key_bits, byte_order }
+      descending = Layout { ..layout, direction: :descending }
       for index, word in layout.words() {
         var expected = u64(0)
         for bit in 64 * index..min(64 * index + 64, key_bits) {
@@ -49,6 +53,7 @@ test "every word of every key in a record matches the plain version" {
         }
 
         expect word.value_in(record, 0) == expected
+        expect descending.word(index).value_in(record, 0) == word.mask - expected
       }
     }
   }

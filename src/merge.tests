@@ -32,8 +32,11 @@ test "any batches, in any memory, give the order of a plain stable sort" (seed: 
 test "equal keys keep their order, in any number of batches" {
   layout = Layout { record_size: 8, key_offset: 0, key_bits: 8, byte_order: :little }
   input = "d 00001\na 00002\nd 00003\nb 00004\na 00005\n"
-  expect merged(layout, input, each(1..=5), each(0, 40))
+  (count, memory) = (each(1..=5), each(0, 40))
+  expect merged(layout, input, count, memory)
     == "a 00002\na 00005\nb 00004\nd 00001\nd 00003\n".bytes
+  expect merged(Layout { ..layout, direction: :descending }, input, count, memory)
+    == "d 00001\nd 00003\nb 00004\na 00002\na 00005\n".bytes
 }
 
 test "the most batches, and an output of several pieces" {

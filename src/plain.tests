@@ -16,7 +16,7 @@ pub fn digit_value(layout: Layout, record: [u8], first_bit: Int, bits: Int) -> I
   value
 }
 
-// Sorts by these bits of the key, with the library's stable sort.
+// Sorts by these bits of the key, in the layout's direction, with the library's stable sort.
 pub fn sorted_by_bits(layout: Layout, records: [u8], first_bit: Int, bits: Int) -> List<u8> {
   var keyed = List<(List<Int>, List<u8>)>()
   for record in records.chunks(layout.record_size) {
@@ -24,6 +24,6 @@ pub fn sorted_by_bits(layout: Layout, records: [u8], first_bit: Int, bits: Int) 
     keyed.push((highest_first, copy record))
   }
 
-  keyed.sort_with((a, b) => a.0 < b.0)
+  keyed.sort_with((a, b) => if layout.direction is :descending { a.0 > b.0 } else { a.0 < b.0 })
   keyed.flat_map(((_, record)) => copy record)
 }

@@ -1,6 +1,6 @@
 // A profile that's small enough to check by hand, records in pages, and random records.
 import random
-import ./layout { ByteOrder, DigitBits, Layout }
+import ./layout { ByteOrder, DigitBits, Direction, Layout }
 import ./paged { Page, PageShape, Records }
 import ./profile { Profile, Timing }
 import ./scatter { Method }
@@ -36,7 +36,8 @@ pub fn random_layout(edit rng: random.Rng) -> Layout {
   record_size = 1 + rng.below(17)
   key_offset = rng.below(record_size)
   key_bits = 1 + rng.below(8 * (record_size - key_offset))
-  Layout { record_size, key_offset, key_bits, byte_order: ByteOrder.all[rng.below(2)] }
+  (byte_order, direction) = (ByteOrder.all[rng.below(2)], Direction.all[rng.below(2)])
+  Layout { record_size, key_offset, key_bits, byte_order, direction }
 }
 
 // Keys repeat often, while the bytes around them tell their records apart.

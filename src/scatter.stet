@@ -64,7 +64,9 @@ pub simd fn find_starts(
   claim are_cursors(cursors, split_runs(source, record_size), digit, 0)
   claim never allocates
 
-  with_constant_size(record_size, size => count_buckets(source, edit cursors, size, digit))
+  with_constants(record_size, digit, (size, fixed) => {
+    count_buckets(source, edit cursors, size, fixed)
+  })
 
   spec all = split_runs(source, record_size)
   var start = u32(0)
@@ -112,22 +114,29 @@ pub simd fn move_records(
   claim never allocates
 
   match method {
-    :direct => with_constant_size(shape.record_size, record_size => {
-      scatter_directly(source, edit target, edit cursors, PageShape { ..shape, record_size }, digit)
+    :direct => with_constants(shape.record_size, digit, (record_size, fixed) => {
+      scatter_directly(source, edit target, edit cursors, PageShape { ..shape, record_size }, fixed)
     })
     :staged(wanted) => {
       // This only cuts a block that's larger than any that's measured.
       block_records = min(wanted, shape.most_block_records())
       proof smaller_power_divides(block_records, shape.most_block_records(), shape.records)
-      with_constant_size(shape.record_size, record_size => {
+      with_constants(shape.record_size, digit, (record_size, fixed) => {
         sized = PageShape { ..shape, record_size }
-        stage(source, edit target, edit cursors, edit staging, sized, digit, block_records)
+        stage(source, edit target, edit cursors, edit staging, sized, fixed, block_records)
       })
 
       spec all = split_runs(source, shape.record_size)
       drain(edit target, cursors, staging, shape, digit, block_records, proof_only(all))
     }
   }
+}
+
+// Passes on the size and the digit as they are, with the size and the direction as constants.
+inline fn with_constants(record_size: RecordSize, digit: Digit, f: fn(RecordSize, Digit)) {
+  with_constant_size(record_size, size => {
+    digit.direction.as_constant(direction => f(size, Digit { ..digit, direction }))
+  })
 }
 
 // Each arm is compiled for its own size, and so moves a record without calling memcpy.

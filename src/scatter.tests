@@ -1,5 +1,5 @@
 import random
-import ./layout { ByteOrder, DigitBits, Layout }
+import ./layout { ByteOrder, DigitBits, Direction, Layout }
 import ./plain
 import ./samples { pages_of }
 
@@ -31,7 +31,8 @@ test "records with equal digits keep their order" {
 
 test "each record size that has its own code, and its neighbors" {
   record_size = each(1, 2, 3, 4, 5, 8, 9, 12, 16, 24, 32, 63, 64, 100)
-  layout = whole_record(record_size, each(ByteOrder.all))
+  direction = each(Direction.all)
+  layout = Layout { ..whole_record(record_size, each(ByteOrder.all)), direction }
   var rng = random.new(record_size)
   source = rng.bytes(150 * record_size)
   expected = plain.sorted_by_bits(layout, source, 5, 3)

@@ -159,12 +159,19 @@ simd fn Keys.varying_bits(self, index: Size) -> u64 {
   varying
 }
 
-// Keys are compared by their highest word, and by the others only where that's a tie.
 simd fn Keys.is_sorted(self) -> Bool {
   claim if result { is_in_order(@layout, @records(), @layout.key_bits) }
 
+  highest = @words[@words.size - 1]
+  highest.direction.as_constant(direction => @is_sorted_from(Word { ..highest, direction }))
+}
+
+// Keys are compared by their highest word, and by the others only where that's a tie.
+inline fn Keys.is_sorted_from(self, highest: Word) -> Bool {
+  proved require highest == @words[@words.size - 1]
+  claim if result { is_in_order(@layout, @records(), @layout.key_bits) }
+
   top = @words.size - 1
-  highest = @words[top]
   var before = @word_at(0, highest, top)
   for position in 1..@count {
     invariant before == @layout.key_word(@records()[position - 1], top)

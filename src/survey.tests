@@ -1,11 +1,11 @@
 import random
-import ./layout { ByteOrder }
+import ./layout { ByteOrder, Direction }
 import ./plain
 
 const by_name = Layout { record_size: 4, key_offset: 1, key_bits: 24, byte_order: :big }
 
-fn skipped_letters(records: [u8]) -> List<Bool> {
-  [16, 8, 0].map(first_bit => of(records, by_name).can_skip(first_bit, 8))
+fn skipped_letters(records: [u8], direction: Direction = :ascending) -> List<Bool> {
+  [16, 8, 0].map(first_bit => of(records, Layout { ..by_name, direction }).can_skip(first_bit, 8))
 }
 
 test "a pass can be skipped if its digit never varies" {
@@ -18,13 +18,20 @@ test "every pass can be skipped if the keys are in order" {
   expect skipped_letters("3cat2cow1pig4cow") == [false, false, false]
 }
 
+test "a descending sort skips every pass only if the keys are in its own order" {
+  expect skipped_letters(each("", "1pig", "4pig1cow2cow3cat"), :descending) == [true, true, true]
+  expect skipped_letters("3cat2cow1cow4pig", :descending) == [false, false, false]
+  expect skipped_letters("4big2bin3pin1pit", :descending) == [false, true, false]
+}
+
 // Records that differ in a few bits have long ties, and may differ only outside their keys.
-test "a survey finds what the plain version does" (seed: u32) {
+test "a survey finds what the plain version does" (seed: u32, direction: Direction) {
   var rng = random.new(seed)
   record_size = 1 + rng.below(26)
   key_offset = rng.below(record_size)
   key_bits = 1 + rng.below(8 * (record_size - key_offset))
-  layout = Layout { record_size, key_offset, key_bits, byte_order: ByteOrder.all[rng.below(2)] }
+  byte_order = ByteOrder.all[rng.below(2)]
+  layout = Layout { record_size, key_offset, key_bits, byte_order, direction }
   var records = rng.bytes(record_size).repeat(1 + rng.below(4))
   for _ in 0..rng.below(6) { records[rng.below(records.size)] ^= u8(1) << rng.below(8) }
 

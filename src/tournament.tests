@@ -41,3 +41,10 @@ test "the highest key of all still beats a batch that has no record" {
   tournament.enter(max_batches - 1, [u8(0xff); 16])
   expect tournament.winner() == max_batches - 1
 }
+
+test "in a descending sort, a key of 0 still beats a batch that has no record" {
+  layout = Layout { record_size: 16, key_offset: 0, key_bits: each(64, 128), byte_order: :big }
+  var tournament = Tournament.new(Layout { ..layout, direction: :descending }, max_batches)
+  tournament.enter(max_batches - 1, [u8(0); 16])
+  expect tournament.winner() == max_batches - 1
+}
