@@ -253,6 +253,7 @@ fn plan_job(saved: Profile, input_size: Size, options: JobOptions) -> (Job, Plan
     key_offset: options.key_offset,
     key_bits: options.key_bits,
     byte_order: if options.big_endian { :big } else { :little },
+    direction: if options.descending { :descending } else { :ascending },
   }
 
   records = records_in_input(input_size, options.record)
@@ -270,6 +271,7 @@ spec fn is_layout_of(layout: Layout, options: JobOptions) -> Bool {
     and layout.key_offset == options.key_offset
     and layout.key_bits == options.key_bits
     and (layout.byte_order is :big) == options.big_endian
+    and (layout.direction is :descending) == options.descending
 }
 
 fn records_in_input(size: Size, record_size: RecordSize) -> RecordCount {

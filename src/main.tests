@@ -499,6 +499,162 @@ test "a key is little-endian and at the start, unless the options say otherwise"
   })
 }
 
+const four_lines = "delta 4\nalpha 1\ngamma 3\nbravo 2\n"
+
+fn write_board_for_lines() {
+  write_board(
+    8,
+    [0, 2, 8],
+    [(1, [1000, 3000, 9000]), (4, [2000, 4000, 16_000]), (8, [3000, 7000, 19_000])],
+  )
+}
+
+test "--descending puts the highest key first" with scenarios {
+  with_tool(() => {
+    write_board_for_lines()
+    write_file("in", four_lines)
+    command = "sort board in out --record 8 --key-bits 8 --descending"
+    expect run_command(command).exit_code == 0
+    expect read_file("out") == "gamma 3\ndelta 4\nbravo 2\nalpha 1\n"
+    expect run_command("{command} --key-offset 6").exit_code == 0
+    expect read_file("out") == "delta 4\ngamma 3\nbravo 2\nalpha 1\n"
+  })
+}
+
+test "--descending keeps equal keys in their order, whole, in batches and onto the input"
+    with scenarios {
+  input = each("1pig2cow3cat4pig5cow", sorted_by_name)
+  memory = each("", batches_of(1), batches_of(2), batches_of(3))
+  output = each("out", "in")
+  with_tool(() => {
+    write_file("in", input)
+    expect run_command("sort board in {output} {by_name} --descending {memory}").exit_code == 0
+    expect read_file(output) == "1pig4pig2cow5cow3cat"
+  })
+}
+
+test "a descending plan says so after the key's size" with scenarios {
+  with_tool(() => {
+    write_board_for_lines()
+    write_file("in", four_lines)
+    job = "--record 8 --key-bits 8 --descending"
+    expect run_command("plan board in {job}").stdout == """
+      Records: 4 x 8 B. Key: 8 bits, descending. Memory: 12.0 MiB of 64.0 MiB.
+
+      pass   key bits  buckets  method  predicted
+      1           0-7      256  direct   0.011 ms
+      total                              0.011 ms
+
+      """
+    expect run_command("plan board in {job} --memory 12582975").stdout == """
+      Records: 4 x 8 B. Key: 8 bits, descending. Memory: 12.0 MiB of 12.0 MiB.
+      Batches: 2 of up to 2 records. Temporary space: 32 B.
+
+      pass   key bits  buckets  method  predicted
+      1           0-0        2  direct   0.006 ms
+      2           1-1        2  direct   0.006 ms
+      3           2-2        2  direct   0.006 ms
+      4           3-3        2  direct   0.006 ms
+      5           4-4        2  direct   0.006 ms
+      6           5-5        2  direct   0.006 ms
+      7           6-6        2  direct   0.006 ms
+      8           7-7        2  direct   0.006 ms
+      total                              0.048 ms
+
+      """
+    expect run_command("sort board in out {job} --memory 12M")
+      == refusal(1, "no plan fits in 12.0 MiB. --memory 13M would be enough")
+  })
+}
+
+// These go from a refusal, through each number of batches, to staged passes over the whole file.
+test "--descending changes nothing else in a plan or a refusal" with scenarios {
+  memory = plan.program_memory + each(15, 16, 24, 32, 48, 56, 360)
+  with_tool(() => {
+    command = "plan board in {by_name} --memory {memory}"
+    ascending = run_command(command)
+    stdout = ascending.stdout.replace("24 bits.", "24 bits, descending.")
+    expect run_command("{command} --descending") == CommandResult { ..ascending, stdout }
+  })
+}
+
+test "a file that's in descending order already has nothing to move" with scenarios {
+  with_tool(() => {
+    write_board_for_lines()
+    log = "rain 31\nwind 29\nsnow 20\nhail 07\n"
+    write_file("in", log)
+    job = "--descending --record 8 --key-offset 5 --big-endian"
+    expect run_command("sort board in out {job} --key-bits 16").stdout == """
+      Records: 4 x 8 B. Key: 16 bits, descending. Memory: 12.0 MiB of 64.0 MiB.
+
+      pass   key bits  buckets  method  predicted    actual  difference
+      1           0-7      256  direct   0.011 ms  0.000 ms       -100%  nothing to move
+      2          8-15      256  direct   0.011 ms  0.000 ms       -100%  nothing to move
+      total                              0.022 ms  0.000 ms       -100%
+
+      """
+    expect run_command("sort board out out {job} --key-bits 12").stdout == """
+      Records: 4 x 8 B. Key: 12 bits, descending. Memory: 12.0 MiB of 64.0 MiB.
+
+      pass   key bits  buckets  method  predicted    actual  difference
+      1           0-3       16  direct   0.008 ms  0.000 ms       -100%  nothing to move
+      2          4-11      256  direct   0.011 ms  0.000 ms       -100%  nothing to move
+      total                              0.019 ms  0.000 ms       -100%
+
+      """
+    expect read_file("out") == log
+  })
+}
+
+test "a descending sort ignores the bits above its key" with scenarios {
+  with_tool(() => {
+    write_board_for_lines()
+    write_file("in", "a first\nb after\n")
+    expect run_command("sort board in out --record 8 --key-bits 1 --descending").stdout == """
+      Records: 2 x 8 B. Key: 1 bit, descending. Memory: 12.0 MiB of 64.0 MiB.
+
+      pass   key bits  buckets  method  predicted    actual  difference
+      1           0-0        2  direct   0.003 ms  0.000 ms       -100%  nothing to move
+      total                              0.003 ms  0.000 ms       -100%
+
+      """
+    expect read_file("out") == "a first\nb after\n"
+  })
+}
+
+test "an empty file is in descending order" with scenarios {
+  with_tool(() => {
+    write_board_for_lines()
+    write_file("in", "")
+    expect run_command("sort board in out --record 8 --key-bits 8 --descending").stdout == """
+      Records: 0 x 8 B. Key: 8 bits, descending. Memory: 12.0 MiB of 64.0 MiB.
+
+      pass   key bits  buckets  method  predicted    actual  difference
+      1           0-7      256  direct   0.003 ms  0.000 ms       -100%  nothing to move
+      total                              0.003 ms  0.000 ms       -100%
+
+      """
+    expect read_file("out") == ""
+  })
+}
+
+test "plan and sort describe --descending, which takes no value" with scenarios {
+  command = each("plan board in", "sort board in out")
+  with_tool(() => {
+    expect run_command("{command} --help").stdout.contains("--descending        put the highest")
+    expect run_command("{command} {by_name} --descending=yes").exit_code == 2
+  })
+}
+
+test "measure and show don't know --descending" with scenarios {
+  command = each("measure new --record 8", "show board")
+  with_tool(() => {
+    refused = run_command("{command} --descending")
+    expect refused.exit_code == 2 and refused.stdout == ""
+    expect refused.stderr.contains("unknown option")
+  })
+}
+
 // The file is read in two stretches. Within each, every key is the same.
 test "sort sees the keys on both sides of a seam" with scenarios {
   with_tool(() => {
@@ -506,6 +662,8 @@ test "sort sees the keys on both sides of a seam" with scenarios {
     write_file("in", high + low)
     expect run_command("sort board in out --record 4 --key-bits 2").exit_code == 0
     expect read_file("out") == low + high
+    expect run_command("sort board out out --record 4 --key-bits 2 --descending").exit_code == 0
+    expect read_file("out") == high + low
   })
 }
 

@@ -24,6 +24,7 @@ pub data JobOptions {
   key_bits: KeyBits,          // the size of the key, an unsigned number
   key_offset: KeyOffset = 0,  // where the key starts in a record
   big_endian: Bool,           // the key's first byte is its highest, as in text
+  descending: Bool,           // put the highest key first (equal keys keep their original order)
   memory: ByteSize?,          // the most memory to use (default: what was available to measure)
   temp: cli.File?,            // where to keep any batches (default: the output's folder)
 } where key_fits(record, key_offset, key_bits), "the key goes past the end of the record"

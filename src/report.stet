@@ -99,8 +99,10 @@ const plan_alignments: List<unicode.Align> = [:left, :right, :right, :left, :rig
 fn job_text(job: Job, chosen: Plan) -> Text {
   layout = job.layout
   records = "{job.records.with_commas()} x {layout.record_size} B"
+  direction = if layout.direction is :descending { ", descending" } else { "" }
+  key = "{layout.key_bits.with_noun("bit", "bits")}{direction}"
   memory = "{size_text(chosen.memory(job))} of {size_text(job.memory)}"
-  "Records: {records}. Key: {layout.key_bits.with_noun("bit", "bits")}. Memory: {memory}.\n"
+  "Records: {records}. Key: {key}. Memory: {memory}.\n"
     + batches_text(chosen.batches, layout.record_size)
     + "\n"
 }
