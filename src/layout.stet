@@ -19,7 +19,7 @@ pub type ByteOrder = little | big
 pub type Direction = ascending | descending
 
 // What a number of this many bits is read as.
-spec fn Direction.reading(self, number: Int, bits: Int) -> Int {
+pub spec fn Direction.reading(self, number: Int, bits: Int) -> Int {
   if self is :descending { (1 << max(bits, 0)) - 1 - number } else { number }
 }
 
@@ -275,5 +275,6 @@ pub inline fn Word.value_in(self, records: [u8], start: Size) -> u64 {
     shift_and_mask(number, records[at..at + @size], @byte_order, 0, @bits)
   }
 
-  (number & @mask) ^ (if @direction is :descending { @mask } else { 0 })
+  stored = number & @mask
+  if @direction is :descending { @mask - stored } else { stored }
 }

@@ -58,6 +58,30 @@ pub spec fn with_key(layout: Layout, records: [Record], key: Int) -> [Record] {
   records.filter(record => layout.key(record) == key)
 }
 
+// What that order is, by the keys that the records hold and without any flipped bits.
+pub proof fn stored_keys_are_in_order(layout: Layout, output: [Record], input: [Record]) {
+  require is_stable_sort(layout, output, input)
+  claim every i in 1..output.size {
+    (before, key) = (layout.stored_key(output[i - 1]), layout.stored_key(output[i]))
+    if layout.direction is :descending { key <= before } else { key >= before }
+  }
+}
+
+// In either direction, the records that hold any one key are as they were in the input.
+pub proof fn equal_keys_keep_their_order(
+  layout: Layout,
+  output: [Record],
+  input: [Record],
+  key: AnyKey,
+) {
+  require is_stable_sort(layout, output, input)
+  claim output.filter(record => layout.stored_key(record) == key.value)
+    == input.filter(record => layout.stored_key(record) == key.value)
+
+  as_read = AnyKey { value: layout.direction.reading(key.value, layout.key_bits) }
+  prove with_key(layout, output, as_read.value) == with_key(layout, input, as_read.value)
+}
+
 // There's only one such order, so all plans that give it give the same file.
 pub proof fn stable_order_is_unique(layout: Layout, a: [Record], b: [Record], input: [Record]) {
   require is_stable_sort(layout, a, input), is_stable_sort(layout, b, input)

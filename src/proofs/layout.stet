@@ -106,6 +106,7 @@ pub proof fn Layout.bit_is_in_its_word(self, record: [u8], bit: Int) {
     word,
     @key_bytes(record),
     @byte_order,
+    @direction,
     first_bit,
     min(@key_bits - first_bit, 64),
     bit % 64,
@@ -116,15 +117,17 @@ proof fn bit_of_bits(
   value: u64,
   number: [u8],
   order: ByteOrder,
+  direction: Direction,
   first_bit: Int,
   bits: Int,
   k: Int,
 ) {
-  require 0 <= k < bits <= 64, value == bits_of(number, order, first_bit, bits)
+  require 0 <= k < bits <= 64,
+    value == direction.reading(bits_of(number, order, first_bit, bits), bits)
   decreases k
-  claim has_bit(value, k) == bit_of(number, order, first_bit + k)
+  claim has_bit(value, k) == (bit_of(number, order, first_bit + k) != (direction is :descending))
 
   if k > 0 {
-    bit_of_bits(value >> 1, number, order, first_bit + 1, bits - 1, k - 1)
+    bit_of_bits(value >> 1, number, order, direction, first_bit + 1, bits - 1, k - 1)
   }
 }
