@@ -347,7 +347,6 @@ fn Records.cut_at(self, position: Size) -> Cut {
 
   var bucket = 0, above = @parts[0].ends.size
   while above - bucket > 1 {
-    invariant 0 <= bucket < above <= @parts[0].ends.size
     invariant position_of(@parts, bucket, 0) <= position <= position_of(@parts, above, 0)
 
     middle = (bucket + above) / 2

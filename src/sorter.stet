@@ -160,7 +160,6 @@ fn run_wave(
 
   spec (first, end) = (wave.bounds[0], wave.end())
   proof paged.pages_add_up(records.shape, first, end)
-  prove records.shape.pages_for(end) <= records.shape.pages_for(records.count)
   next = workspace.scatter(waves.count(records, wave, digit), digit, method)
   proof waves.scattered_parts_join(
     records.shape,

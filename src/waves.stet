@@ -43,7 +43,6 @@ pub fn Sharing.waves(self, shape: PageShape, records: Size, bits: DigitBits) -> 
     invariant first == if waves.size == 0 { 0 } else { waves[waves.size - 1].end() }
     invariant first <= records and (first == records or first % shape.records == 0)
     invariant waves.size == 0 or waves[0].bounds[0] == 0
-    invariant every wave in waves { wave.end() <= records and wave.starts_on_pages(shape) }
     invariant waves.size == 0
       or first == records
       or (waves[0].parts() == @cores

@@ -104,10 +104,16 @@ proof fn ties_settle_the_order(layout: Layout, a: [Record], b: [Record]) {
   if a.size == 0 { return }
   (rest_a, rest_b) = (a[..a.size - 1], b[..b.size - 1])
   highest = AnyKey { value: layout.key(a[a.size - 1]) }
+
+  // The same records have the highest key in both.
   prove with_key(layout, a, highest.value) == with_key(layout, b, highest.value)
   last_of_tie(layout, a, highest.value)
   last_of_tie(layout, b, highest.value)
+
+  // Each ends with the last of those.
   prove a[a.size - 1] == b[b.size - 1]
+
+  // Without that record, they still have the same ties.
   prove every key: AnyKey {
     with_key(layout, rest_a, key.value) == with_key(layout, rest_b, key.value)
   } by {

@@ -9,7 +9,6 @@ proof fn reciprocal_divides(place: u32, records: PageRecords) {
   (page, slot) = (Int(place) / records, Int(place) % records)
   shortfall = (1 << 64) - reciprocal * records
   prove 1 <= shortfall <= records
-  prove 0 <= page * shortfall <= place
 
   // So the product's high half is the page, and this is its low half.
   prove 0 <= (slot + 1) * reciprocal - page * shortfall < 1 << 64

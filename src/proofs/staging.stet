@@ -205,7 +205,6 @@ proof fn step_keeps_record(
   (size, cursor) = (shape.record_size, Int(before.cursors[bucket]))
   (filled, own) = (bucket * block + cursor % block, owner * block + place % block)
   splice_replaces_records(after.staging, before.staging, size, filled, 1, added, own)
-  prove record_at(added, size, 0) == added
   in_same_block(place, cursor, block)
   in_same_block(before.cursors[owner], cursor, block)
   if cursor % block == block - 1 {
