@@ -30,10 +30,16 @@ Path("staged.json").write_text(json.dumps({**measured, "timings": staged}))
 
 job = ["in", "out", "--record", "1", "--key-bits", "8"]
 most_batches = ["--memory", "20481K"]
-for profile, *options in [["measured.json"], ["staged.json"], ["measured.json", *most_batches]]:
+for profile, *options in [
+    ["measured.json"],
+    ["staged.json"],
+    ["measured.json", *most_batches],
+    ["measured.json", "--descending"],
+    ["measured.json", "--descending", *most_batches],
+]:
     assert run("sort", profile, *job, *options) == 0
     with open("out", "rb") as file:
-        for value in range(256):
+        for value in sorted(range(256), reverse="--descending" in options):
             assert file.read(PIECE_SIZE) == bytes([value]) * (PIECE_SIZE - (value == 255))
     os.remove("out")
 

@@ -13,7 +13,9 @@ from pathlib import Path
 from samples import MIB, mostly_zeros, profile_that_favors, random_keys
 
 
-def check(batches, mebibytes, record_size, bits, block_records=0, passes=4, keys=random_keys):
+def check(
+    batches, mebibytes, record_size, bits, block_records=0, passes=4, keys=random_keys, options=""
+):
     """`mebibytes` is the size of each batch."""
     size = int(mebibytes * MIB) // record_size * record_size
     with open("in", "wb") as file:
@@ -21,7 +23,7 @@ def check(batches, mebibytes, record_size, bits, block_records=0, passes=4, keys
             file.write(keys(size + batch)[:size])
     Path("profile").write_text(json.dumps(profile_that_favors(record_size, bits, block_records)))
 
-    job = f"--record {record_size} --key-bits {passes * bits}".split()
+    job = f"--record {record_size} --key-bits {passes * bits} {options}".split()
     sort = [os.environ["PROGRAM"], "sort", *job, "profile", "in"]
     subprocess.run([*sort, "whole", "--memory", "8G"], check=True, stdout=subprocess.DEVNULL)
 
@@ -55,6 +57,9 @@ def main():
     # These went over, when nothing was counted for the tables that each core keeps.
     check(19, 2.25, 4, 16, passes=2)
     check(9, 8.97, 8, 15, 8, keys=mostly_zeros)
+
+    # Most keys are equal, in every batch, and they come last.
+    check(9, 8.97, 8, 15, 8, keys=mostly_zeros, options="--descending")
 
 
 if __name__ == "__main__":

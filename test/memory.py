@@ -12,14 +12,14 @@ from pathlib import Path
 from samples import MIB, mostly_zeros, profile_that_favors, random_keys
 
 
-def check(mebibytes, record_size, bits, block_records=0, passes=4, keys=random_keys):
+def check(mebibytes, record_size, bits, block_records=0, passes=4, keys=random_keys, options=""):
     size = int(mebibytes * MIB) // record_size * record_size
     Path("in").write_bytes(keys(size))
     Path("profile").write_text(json.dumps(profile_that_favors(record_size, bits, block_records)))
 
     # The README's count.
     memory = 12 * MIB + 2 * size + ((4 + block_records * record_size) << bits)
-    job = f"--record {record_size} --key-bits {passes * bits} --memory {memory}".split()
+    job = f"--record {record_size} --key-bits {passes * bits} --memory {memory} {options}".split()
     command = ["time", "-f", "%M", os.environ["PROGRAM"], "sort", "profile", "in", "out", *job]
     for cores in ["1", "4", "16"]:
         env = {**os.environ, "STET_CORES": cores}
@@ -76,6 +76,9 @@ check(64, 100, 14, 8)
 check(64, 32_769, 8)
 check(128, 4, 16, passes=2, keys=mostly_zeros)
 check(128, 8, 14, 32, keys=mostly_zeros)
+
+# Here the bucket that has most of the records comes last.
+check(128, 4, 16, passes=2, keys=mostly_zeros, options="--descending")
 
 # These went over, when nothing was counted for what the allocator keeps from earlier passes.
 check(0.29, 291, 13, 2, passes=179)

@@ -32,16 +32,21 @@ def in_order_but_the_last(records, key):
     return ordered[1:] + ordered[:1]
 
 
+def in_opposite_order(records, key):
+    return sorted(records, key=key, reverse=True)
+
+
 def mostly_one_key(records, _key):
     """Gives all but a few records the same first half, so that one bucket spans many parts."""
     half = len(records[0]) // 2
     return [r if i % 1000 == 0 else bytes(half) + r[half:] for i, r in enumerate(records)]
 
 
-def check(count, size, key_offset, key_bits, byte_order, arrange=as_drawn):
+def check(count, size, key_offset, key_bits, byte_order, arrange=as_drawn, descending=False):
     def key(record):
         number = record[key_offset : key_offset + (key_bits + 7) // 8]
-        return int.from_bytes(number, byte_order) % (1 << key_bits)
+        value = int.from_bytes(number, byte_order) % (1 << key_bits)
+        return -value if descending else value
 
     rng = random.Random(size)
     records = arrange([rng.randbytes(size) for _ in range(count)], key)
@@ -52,6 +57,8 @@ def check(count, size, key_offset, key_bits, byte_order, arrange=as_drawn):
     job = ["--record", size, "--key-offset", key_offset, "--key-bits", key_bits]
     if byte_order == "big":
         job.append("--big-endian")
+    if descending:
+        job.append("--descending")
 
     run("measure", "measured.json", "--record", size, "--size", "256K")
     assert len({run("plan", "measured.json", "in", *job) for _ in range(3)}) == 1
@@ -72,6 +79,13 @@ check(101, 65_536, 65_024, 4096, "big")
 check(100_001, 20, 1, 70, "big", in_order)
 check(100_001, 20, 1, 70, "little", in_order_but_the_last)
 check(400_001, 100, 3, 32, "little", mostly_one_key)
+
+check(1_000_003, 8, 4, 23, "little", descending=True)
+check(300_001, 1, 0, 5, "little", descending=True)
+check(300_001, 3, 0, 17, "big", in_opposite_order, descending=True)
+check(101, 65_536, 65_024, 4096, "big", descending=True)
+check(100_001, 20, 1, 70, "big", in_order, descending=True)
+check(100_001, 20, 1, 70, "little", in_order_but_the_last, descending=True)
 
 # A file in /proc says that it's empty, whatever it holds. It mustn't be sorted to an empty file.
 if Path("/proc/version").exists():
