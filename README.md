@@ -37,6 +37,11 @@ The last command prints something like this:
   would be replaced may be missed.
 - **The file** holds records of `--record` bytes. The key is an unsigned number of `--key-bits` bits
   at byte `--key-offset`. It's little-endian unless you pass `--big-endian`, which also suits text.
+- **The order** is from the lowest key to the highest. With `--descending`, which `plan` and `sort`
+  take, it's from the highest to the lowest, as for a log with its newest records first. Either way,
+  records with equal keys keep their original order, so that isn't quite the ascending output turned
+  back to front. The profile and the plan are the same, and the report's first line says
+  `Key: 32 bits, descending.`
 - **Memory.** A plan allows for twice the size of the file, or of its largest batch, 12 MiB for the
   program, and the scratch space of its hungriest pass: 4 bytes for each bucket, plus a block for
   each if it's staged. A large file that fits usually takes only a tenth more than its own size.
@@ -90,16 +95,20 @@ in a huge file), and each core counts and scatters one part at a time, into page
 been read. The parts are never merged: the next pass reads the first bucket of every part, then the
 second, and so on. Measuring runs the same code. slow/load.py times it all on five large files.
 
+A descending sort flips the bits of each key as it reads them, so it needs no extra pass.
+
 ## What's proved
 
 **The order.** src/order.stet defines it. These hold for any sort that finishes.
 
 - Whatever the plan and the number of cores or batches, the records that `sort` passes on to be
   saved are just the ones that it read, in order of the key that your options name, and in their
-  original order where the keys are equal. There's only one such order.
+  original order where the keys are equal. There's only one such order. With `--descending`, no
+  record has a higher key than the one before it, and without it, none has a lower one.
 - Each pass reads the key bits that it names. Whether it's direct or staged, it keeps every record,
   and the order of those with equal digits.
-- A pass is skipped only if the records are already in order, or all have the same digit.
+- A pass is skipped only if the records are already in the order that you asked for, or all have the
+  same digit.
 - A pass takes each record once, reuses no page before it's read, and never runs out of spare pages.
 
 That proof starts once the records are in pages, and stops at the call that saves them. With
@@ -140,7 +149,8 @@ batches, it takes it as given that they read back from the disk as they were wri
 - That a sort finishes without a panic. Random plans, in random numbers of parts, are compared with
   a plain sort, and the built program with Python's, using each method on up to four million
   records. By hand, slow/most_records.py sorts the most records that are allowed, whole and in
-  1,024 batches.
+  1,024 batches, in both directions.
+- That `--descending` changes nothing in a plan or a refusal but the report's first line.
 - That passes are in fact skipped for a file that's in order, or a digit that never varies.
 - That a kill, a power cut or a failing disk leaves the old output or profile, or the new one,
   and that Ctrl-C also leaves no hidden file behind.
