@@ -40,7 +40,9 @@ for profile, *options in [
     assert run("sort", profile, *job, *options) == 0
     with open("out", "rb") as file:
         for value in sorted(range(256), reverse="--descending" in options):
-            assert file.read(PIECE_SIZE) == bytes([value]) * (PIECE_SIZE - (value == 255))
+            count = PIECE_SIZE - (value == 255)
+            assert file.read(count) == bytes([value]) * count
+        assert file.read(1) == b""
     os.remove("out")
 
 os.truncate("in", MOST_RECORDS + 1)
