@@ -101,27 +101,31 @@ A descending sort flips the bits of each key as it reads them, so it needs no ex
 
 **The order.** src/order.stet defines it. These hold for any sort that finishes.
 
-- Whatever the plan and the number of cores or batches, the records that `sort` passes on to be
-  saved are just the ones that it read, in order of the key that your options name, and in their
-  original order where the keys are equal. There's only one such order. With `--descending`, no
-  record has a higher key than the one before it, and without it, none has a lower one.
+- Between reading the records and saving them, none is lost, changed or added.
+- They end up in order of the key that your options name: the lowest first, or with `--descending`
+  the highest first. Records with equal keys keep their original order.
+- The result is the same with any plan, and any number of cores or batches.
 - Each pass reads the key bits that it names. Whether it's direct or staged, it keeps every record,
   and the order of those with equal digits.
 - A pass is skipped only if the records are already in the order that you asked for, or all have the
-  same digit.
+  same digit. Each batch is judged by itself, so "nothing to move" on every pass doesn't mean that
+  a file in batches was in order.
 - A pass takes each record once, reuses no page before it's read, and never runs out of spare pages.
 
-That proof starts once the records are in pages, and stops at the call that saves them. With
-batches, it takes it as given that they read back from the disk as they were written.
+These are proved for the records in memory. Reading them from your file, and writing them to the
+output, are only tested. So is keeping batches on disk: the proof assumes that they come back
+unchanged, and a sort doesn't check their contents.
 
 **The plan.**
 
 - The chosen plan covers each bit of the key exactly once, from the lowest to the highest.
-- The planner counts memory as described above, and by that count the plan fits. No sequence of the
-  profile's passes that covers the key fits in fewer batches, and none that fits in as many has a
-  lower predicted time. The planner finds a plan whenever there is one with up to 1,024 batches.
-- The plan's batches leave no record over, and a pass's prediction is the sum of those for each.
-- With the number of MiB that a refusal suggests, the job has a plan.
+- The plan fits your memory, by the planner's own count. That the printed figure is the sum given
+  under "Running it", and that a sort really stays within it, are only tested.
+- No plan made of the profile's passes fits in fewer batches, and none that fits in as many is
+  predicted to be faster.
+- A job is refused for memory only if no plan fits in up to 1,024 batches. With the `--memory` that's
+  then suggested, it has a plan.
+- Every record is in a batch, and a pass's prediction is the sum of its predictions for the batches.
 - The planner always finishes without a panic, and uses nothing but the profile and the job. A
   profile reads back exactly as it was saved, so it always gives the same plan for the same job.
 - At a size that was measured, a prediction is the measurement. Between two sizes, it lies between
@@ -131,8 +135,8 @@ batches, it takes it as given that they read back from the disk as they were wri
 
 - A pass ends with as many pages and as much staging space as it began with. The loops that count
   and move records allocate nothing. A pass does allocate its tables of buckets and runs.
-- Apart from the batches' own, files are only written by the library's saves, which replace them
-  whole.
+- An output or a profile is only written by Stet's own calls for saving, which replace a file whole.
+  The only file that's written in another way is the temporary one for batches.
 
 ## What's only tested
 
@@ -157,7 +161,8 @@ batches, it takes it as given that they read back from the disk as they were wri
 - That `measure` replaces only an empty file or a profile, even if another file is put there while
   it runs, and that its refusal takes little memory and leaves nothing behind.
 - That a sort onto its input gives up if another program changes that file meanwhile, and that any
-  sort does if its input changes between batches.
+  sort does if its input changes between batches. A change that keeps the file's size and time is
+  missed, as one through a memory mapping can be (see REVIEWS.md).
 - Measuring, finding where speed falls off, the exact value of a prediction between or beyond the
   measured sizes, parsing the options, and the reports and messages.
 
